@@ -1,0 +1,25 @@
+// The tables, and the constraints that hold whichever route writes to them.
+import server/db
+import server/idempotency_sql
+
+pub type Migrations {}
+
+// At startup the server runs any of these that it hasn't run before. To change a table, add a step
+// at the end, and never edit one that has run.
+pub Migrations is db.Schema {
+  steps = [
+    db.app_id("a563285f9f386a86"),
+    idempotency_sql.create_table,
+    db.step(
+      "create_account",
+      """
+        create table account (
+          id bigserial primary key,
+          name text not null,
+          role text not null check (role in ('student', 'adviser', 'registrar')),
+          token_hash bytea unique);
+        insert into account (name, role) values ('admin', 'registrar')
+        """,
+    ),
+  ]
+}
