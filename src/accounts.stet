@@ -1,13 +1,20 @@
-// The registrar adds accounts.
+// The registrar adds accounts, and hands out their tokens.
 import json { Json }
 import sql { Row }
+import server/auth
 import server/db { Tx }
 import server/http { Created }
 import server/row
 import server/verbs { Verbs }
 import ./access { Registrar, Role }
 
-pub fn add_routes(edit router: http.Router<Text>) { router.change("POST /accounts", add_account) }
+pub fn add_routes(edit router: http.Router<Text>) {
+  router.change("POST /accounts", add_account)
+
+  // A token is never stored, so a retry can't be sent the same one. It gets a new one.
+  router.change("POST /accounts/:id/token", replace_token, key: :ignored)
+  router.change("DELETE /accounts/:id/token", revoke_token)
+}
 
 type Name = Text where 1 <= it.char_count() <= 200
 
@@ -19,4 +26,17 @@ fn add_account(registrar: Registrar, edit tx: Tx, new: NewAccount) -> Created<Ad
     insert into {access.accounts(registrar)} (name, role) values ({new.name}, {new.role})
     returning id
     """)))
+}
+
+// The account's last token stops working.
+fn replace_token(registrar: Registrar, edit tx: Tx, id: Int) -> http.Response {
+  token = auth.new_token()
+  tx.must_change(
+    "update {access.accounts(registrar)} set token_hash = {token.hash} where id = {id}"
+  )
+  http.json_with_token(201, "token", token)
+}
+
+fn revoke_token(registrar: Registrar, edit tx: Tx, id: Int) {
+  tx.must_change("update {access.accounts(registrar)} set token_hash = null where id = {id}")
 }
