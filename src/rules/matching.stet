@@ -5,6 +5,11 @@
 // `gains[course][requirement]` is what the course would add, or 0 if it doesn't count there.
 pub data Problem { needs: List<Int>, gains: List<List<Int>> }
 
+// What a course adds to a requirement, leaving out what's beyond the whole need.
+pub fn Problem.gain(self, course: Int, requirement: Int) -> Int {
+  min(@gains[course][requirement], @needs[requirement])
+}
+
 // For each course, the requirement that it fills.
 pub type Fills = List<Int?>
 
@@ -55,17 +60,17 @@ fn Problem.add_course(
   if least_tried[requirement] <= least { return false }
   least_tried[requirement] = least
 
-  for course, gains in @gains {
-    if gains[requirement] >= least and fills[course] is none {
+  for course in 0..fills.size {
+    if @gain(course, requirement) >= least and fills[course] is none {
       fills[course] = requirement
       return true
     }
   }
 
-  for course, gains in @gains {
+  for course in 0..fills.size {
     holder = fills[course] else continue
-    if gains[requirement] < least or holder == requirement { continue }
-    if @add_course(edit fills, holder, gains[holder], edit least_tried) {
+    if @gain(course, requirement) < least or holder == requirement { continue }
+    if @add_course(edit fills, holder, @gain(course, holder), edit least_tried) {
       fills[course] = requirement
       return true
     }

@@ -16,12 +16,12 @@ fn best_by_trying_all(problem: Problem, course: Int, earned: List<Int>) -> List<
   best
 }
 
-fn best_progress(problem: Problem) -> List<Int> {
+pub fn best_progress(problem: Problem) -> List<Int> {
   best_by_trying_all(problem, 0, List.filled(problem.needs.size, 0))
 }
 
 // Up to seven courses, which each count for about half of up to four requirements.
-fn small_problem(edit rng: random.Rng, largest_gain: Int) -> Problem {
+pub fn small_problem(edit rng: random.Rng, largest_gain: Int) -> Problem {
   needs = List.filled_by(1 + rng.below(4), _ => rng.below(2 * largest_gain + 2))
   gains = List.filled_by(rng.below(8), _ => {
     credits = 1 + rng.below(largest_gain)
