@@ -1,0 +1,36 @@
+// What a course is worth, and when it gets too old to count.
+import json { Json }
+import sql { Row }
+import ./days { Day }
+
+pub type Credits = Decimal(2)
+
+// From `effective_on` until the course's next such change, it's worth `credits`.
+pub data CreditChange is Json, Row { effective_on: Day, credits: Credits }
+
+// Returns none if the course had no credits yet. The history may be in any order.
+pub fn credits_in_term(history: [CreditChange], term_starts_on: Day) -> Credits? {
+  claim (result is none) == every change in history { change.effective_on > term_starts_on }
+
+  claim if result is some(credits) {
+    any latest in history {
+      latest.credits == credits
+        and latest.effective_on <= term_starts_on
+        and every other in history {
+          other.effective_on <= latest.effective_on or other.effective_on > term_starts_on
+        }
+    }
+  }
+
+  in_force = history.filter(change => change.effective_on <= term_starts_on)
+  in_force.max_by(change => change.effective_on)?.credits
+}
+
+pub type Years = Int where 1 <= it <= 100
+
+// The last day on which a course counts toward a requirement that limits its age.
+pub fn last_day_of_credit(term_ends_on: Day, max_age: Years) -> Day {
+  Day.of_date(
+    term_ends_on.date().plus_months(12 * max_age) else panic("a day is before the year 3000")
+  )
+}
