@@ -1,0 +1,173 @@
+// One requirement of one catalog: which completed courses can count for it, and what remains.
+import json { Json }
+import sql { Row }
+import ./credit { Credits, Years }
+import ./days { Day }
+
+pub type Amount = courses(Int) | credits(Credits)
+pub Amount is Json
+
+pub data Requirement {
+  catalog: Int,
+  code: Text,
+  title: Text,
+  need: Amount,
+  courses: Set<Text>?,  // None takes any course.
+  max_age_years: Years?,
+}
+
+pub data Completion {
+  id: Int,
+  course: Text,
+  term: Text,
+  term_ends_on: Day,
+  credits: Credits,
+  names: List<Text>,  // The course, and each that it counts as.
+}
+
+// A waiver drops the requirement. A substitution lets `course` count for it, and an extension lets
+// `course` count until `counts_until`, however old it is.
+pub type ExceptionKind = waiver | substitution | extension
+pub ExceptionKind is Json
+pub ExceptionKind is Row
+
+pub data Exception is Row {
+  catalog: Int,
+  requirement: Text,
+  kind: ExceptionKind,
+  course: Text?,
+  counts_until: Day?,
+}
+
+fn Exception.is_for(self, requirement: Requirement) -> Bool {
+  claim if result { @catalog == requirement.catalog }
+
+  @catalog == requirement.catalog and @requirement == requirement.code
+}
+
+// A completed course, as it counts for one requirement.
+pub data Fit is Json {
+  id: Int,
+  course: Text,
+  term: Text,
+  credits: Credits,
+  counts_as: Text?,  // The listed course that it stands for, if it isn't listed itself.
+  is_substitute: Bool,
+  counts_until: Day?,
+}
+
+pub fn Fit.counts_on(self, on: Day) -> Bool { on <= (@counts_until else on) }
+
+// The rule, for claims: whether this course may count for the requirement on that day.
+pub spec fn may_count(
+  taken: Completion,
+  requirement: Requirement,
+  exceptions: [Exception],
+  on: Day,
+) -> Bool {
+  is_listed = match requirement.courses {
+    none => true
+    some(listed) => any name in taken.names { listed.has(name) }
+  }
+
+  is_substitute = any exception in exceptions {
+    grants(exception, :substitution, taken, requirement)
+  }
+
+  is_recent = match requirement.max_age_years {
+    none => true
+    some(years) => on <= credit.last_day_of_credit(taken.term_ends_on, years)
+  }
+
+  is_extended = any exception in exceptions {
+    grants(exception, :extension, taken, requirement)
+      and exception.counts_until is some(until)
+      and on <= until
+  }
+
+  (is_listed or is_substitute) and (is_recent or is_extended)
+}
+
+spec fn grants(
+  exception: Exception,
+  kind: ExceptionKind,
+  taken: Completion,
+  requirement: Requirement,
+) -> Bool {
+  exception.kind == kind
+    and exception.catalog == requirement.catalog
+    and exception.requirement == requirement.code
+    and exception.course == some(taken.course)
+}
+
+// Returns none if the course doesn't belong here. One that has expired still gets a Fit.
+pub fn Requirement.fit(self, taken: Completion, exceptions: [Exception]) -> Fit? {
+  claim every on: Day {
+    (result is some(fit) and fit.counts_on(on)) == may_count(taken, self, exceptions, on)
+  }
+
+  claim if result is some(fit) { fit.id == taken.id and fit.credits == taken.credits }
+
+  granted =
+    exceptions.filter(exception => exception.is_for(self) and exception.course == taken.course)
+
+  var counts_as: Text? = none, is_substitute = false
+  if @courses is some(listed) {
+    if taken.names.first_where(name => listed.has(name)) is some(name) {
+      if name != taken.course { counts_as = name }
+    } else {
+      if not granted.any(exception => exception.kind is :substitution) { return none }
+      is_substitute = true
+    }
+  }
+
+  var counts_until: Day? = none
+  if @max_age_years is some(years) {
+    usual = credit.last_day_of_credit(taken.term_ends_on, years)
+    extensions = granted.filter(exception => exception.kind is :extension)
+    counts_until =
+      max(usual, extensions.filter_map(extension => extension.counts_until).max() else usual)
+  }
+
+  Fit {
+    id: taken.id,
+    course: taken.course,
+    term: taken.term,
+    credits: taken.credits,
+    counts_as,
+    is_substitute,
+    counts_until,
+  }
+}
+
+pub fn Requirement.is_waived(self, exceptions: [Exception]) -> Bool {
+  claim result == any exception in exceptions {
+    exception.kind is :waiver and exception.catalog == @catalog and exception.requirement == @code
+  }
+
+  exceptions.any(exception => exception.kind is :waiver and exception.is_for(self))
+}
+
+// What's still needed once these courses have counted. A surplus isn't carried anywhere.
+pub fn Amount.less(self, filled_by: [Fit]) -> Amount {
+  match self {
+    :courses(count) => :courses(max(count - filled_by.size, 0))
+    :credits(credits) => :credits(max(credits - filled_by.sum(fit => fit.credits), 0))
+  }
+}
+
+// Courses, or hundredths of a credit.
+pub fn Amount.units(self) -> Int {
+  match self {
+    :courses(count) => count
+    :credits(credits) => credits.units
+  }
+}
+
+// What one course adds, in those units.
+pub fn Amount.units_from(self, fit: Fit) -> Int {
+  match self {
+    :courses(_) => 1
+    :credits(_) => fit.credits.units
+  }
+}
