@@ -1,0 +1,106 @@
+// Chooses which requirement each completed course fills, in one catalog's program.
+import ./days { Day }
+import ./matching { Problem }
+import ./repeats
+import ./requirement { Completion, Exception, Requirement }
+import ./search { Budget }
+
+// All that an audit needs to know of a student's courses.
+pub data Transcript {
+  completions: List<Completion>,
+  exceptions: List<Exception>,
+  repeatable: Set<Text>,
+}
+
+pub data Placement {
+  requirement_of: Map<Int, Int>,  // From a completion's id to its requirement's position.
+  progress: List<Int>,
+  is_best: Bool,
+}
+
+// Of the placements that get furthest, this is one that lasts longest before its credit expires.
+pub fn place(requirements: [Requirement], transcript: Transcript, on: Day) -> Placement {
+  choices = Choices.new(requirements, transcript)
+  var budget = Budget(search.steps_for_an_audit)
+  var best = choices.place_on(on, edit budget)
+
+  // Progress can only fall as credit expires, so look by halves for the last of these days on which
+  // it hasn't. What counts on a later day counts today too.
+  days = choices.days_when_credit_is_lost(after: on)
+  var low = 0, high = days.size, is_best = best.is_best
+  while low < high {
+    middle = (low + high) / 2
+    later = choices.place_on(days[middle], edit budget)
+    if later.progress >= best.progress {
+      best = later
+      low = middle + 1
+    } else {
+      is_best = is_best and later.is_best
+      high = middle
+    }
+  }
+
+  Placement { ..best, is_best }
+}
+
+data Attempt { id: Int, gain: Int, counts_until: Day? }
+
+// `attempts[course][requirement]` has the attempts at that course which fit there.
+type Choices { needs: List<Int>, attempts: List<List<List<Attempt>>> }
+
+fn Choices.new(requirements: [Requirement], transcript: Transcript) -> Choices {
+  var listed = Set<Text>()
+  for requirement in requirements {
+    if requirement.courses is some(courses) { listed.add_all(courses) }
+  }
+
+  needs = requirements.map(requirement => {
+    if requirement.is_waived(transcript.exceptions) { 0 } else { requirement.need.units() }
+  })
+
+  courses = repeats.group_attempts(transcript.completions, listed, transcript.repeatable)
+  attempts = courses.map(group => requirements.map(requirement => {
+    fits =
+      group.filter_map(at => requirement.fit(transcript.completions[at], transcript.exceptions))
+    fits.map(fit => Attempt {
+      id: fit.id,
+      gain: requirement.need.units_from(fit),
+      counts_until: fit.counts_until,
+    })
+  }))
+
+  Choices { needs, attempts }
+}
+
+fn Choices.days_when_credit_is_lost(self, after: Day) -> List<Day> {
+  var days = Set<Day>()
+  for course in @attempts {
+    for attempts in course {
+      for attempt in attempts {
+        if attempt.counts_until is some(last_day) and last_day >= after { days.add(last_day + 1) }
+      }
+    }
+  }
+
+  days.keys().sorted()
+}
+
+fn best_attempt(attempts: [Attempt], on: Day) -> Attempt? {
+  attempts.filter(attempt => on <= (attempt.counts_until else on)).max_by(attempt => attempt.gain)
+}
+
+fn Choices.place_on(self, on: Day, edit budget: Budget) -> Placement {
+  gains = @attempts.map(course => course.map(attempts => best_attempt(attempts, on)?.gain else 0))
+  problem = Problem { needs: @needs, gains }
+  found = search.best_matching(problem, edit budget)
+
+  var requirement_of = Map<Int, Int>()
+  for course, fill in found.fills {
+    position = fill else continue
+    attempt =
+      best_attempt(@attempts[course][position], on) else panic("a course is only put where it adds")
+    requirement_of[attempt.id] = position
+  }
+
+  Placement { requirement_of, progress: problem.progress(found.fills), is_best: found.is_best }
+}
