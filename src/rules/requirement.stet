@@ -156,6 +156,14 @@ pub fn Amount.less(self, filled_by: [Fit]) -> Amount {
   }
 }
 
+// Nothing, in the same unit.
+pub fn Amount.zero(self) -> Amount {
+  match self {
+    :courses(_) => :courses(0)
+    :credits(_) => :credits(0)
+  }
+}
+
 // Courses, or hundredths of a credit.
 pub fn Amount.units(self) -> Int {
   match self {

@@ -1,0 +1,91 @@
+import random
+import ./credit { Years }
+import ./days { day }
+import ./placement { transcript }
+import ./requirement { Completion, approved, completed, needing }
+
+const today = day("2027-03-01")
+
+test "an audit shows what's filled, what remains and what's left to take" {
+  requirements = [needing("core", :courses(2), ["A", "B", "C"]), needing("free", :credits(4))]
+  student = transcript([completed(1, ["A"]), completed(2, ["X"]), completed(3, ["A"], credits: 2)])
+  result = audit(requirements, student, today)
+
+  [core, free] = result.requirements else panic("there's a line for each")
+  expect core.remaining == :courses(1) and "{core.options else []}" == `["B", "C"]`
+  expect free.remaining == :credits(1) and free.options is none
+  expect result.unused.size == 1 and not result.is_complete
+}
+
+test "an expired course is shown, and may be taken again" {
+  lab = needing("lab", :courses(1), ["A"], years: 1)
+  line = audit([lab], transcript([completed(1, ["A"])]), today).requirements[0]
+  expect line.courses.is_empty() and line.expired[0].counts_until == day("2025-12-15")
+  expect line.options?.size == 1
+}
+
+test "a waiver completes a requirement" {
+  result = audit([needing("x", :credits(3))], transcript([], [approved(:waiver, "x")]), today)
+  expect result.is_complete and result.requirements[0].remaining == :credits(0)
+}
+
+// A plain model, written from README.md. Each course is one letter, and may be taken several times.
+data ModelNeed { letters: List<Str>, in_credits: Bool, amount: Int, years: Years? }
+data ModelCourse { letter: Str, credits: Int, year: Int }
+
+// The least that can remain of each requirement, earliest first, on March 1 of `year`.
+fn least_remaining(needs: [ModelNeed], courses: [ModelCourse], year: Int) -> List<Int> {
+  first = courses.first() else return needs.map(need => need.amount)
+  var best = least_remaining(needs, courses[1..], year)
+  for at, need in needs {
+    if not need.letters.has(first.letter) or first.year + (need.years else 100) < year { continue }
+    var rest = copy needs
+    rest[at].amount = max(need.amount - if need.in_credits { first.credits } else { 1 }, 0)
+    found = least_remaining(rest, courses[1..].filter(other => other.letter != first.letter), year)
+    if found < best { best = found }
+  }
+
+  best
+}
+
+test "an audit leaves as little as any arrangement, and says when more will remain" (seed: u32) {
+  var rng = random.new(seed)
+  letters = ["A", "B", "C", "D", "E"]
+  needs = List.filled_by(3, _ => {
+    in_credits = rng.below(2) == 0
+    years = Years.of(rng.below(5))
+    amount = 1 + rng.below(if in_credits { 7 } else { 2 })
+    ModelNeed { letters: ["Z"] + letters.filter(_ => rng.below(3) > 0), in_credits, amount, years }
+  })
+
+  courses = List.filled_by(rng.below(7), _ => {
+    ModelCourse { letter: letters[rng.below(5)], credits: rng.below(5), year: 2023 + rng.below(5) }
+  })
+
+  requirements = needs.map(need => {
+    amount: Amount = if need.in_credits {
+      :credits(Credits(need.amount))
+    } else {
+      :courses(need.amount)
+    }
+
+    needing("r", amount, need.letters, need.years)
+  })
+
+  var completions = List<Completion>()
+  for id, course in courses {
+    completions.push(completed(id, [course.letter], "{course.year}-03-01", Credits(course.credits)))
+  }
+
+  result = audit(requirements, transcript(completions), today)
+  least = least_remaining(needs, courses, 2027)
+  expect result.is_best_match and result.is_complete == (least.sum() == 0)
+  for at, line in result.requirements {
+    expect line.remaining.units() == least[at] * if needs[at].in_credits { 100 } else { 1 }
+  }
+
+  last_year = [2027, 2028, 2029, 2030, 2031].first_where(
+    year => least_remaining(needs, courses, year + 1) != least
+  )
+  expect result.progress_holds_until == last_year.map(year => day("{year}-03-01"))
+}
