@@ -50,3 +50,13 @@ Accounts is tables.OfMember {
 pub fn accounts(registrar: Registrar) -> sql.Writable<Accounts, sql.Everyone> {
   Accounts.whole().for_staff(registrar)
 }
+
+// ## The university's records
+// Anyone who's signed in may read these, and only the registrar changes them.
+
+pub type Terms {}
+Terms is tables.Shared { name = "term" }
+
+pub fn terms() -> sql.Rows<Terms> { Terms.rows().read_only() }
+
+pub fn editable_terms(_: Registrar) -> sql.Writable<Terms, sql.Everyone> { Terms.rows() }

@@ -7,6 +7,7 @@ import server/http { Created }
 import server/row
 import server/verbs { Verbs }
 import ./access { Registrar, Role }
+import ./inputs { Title }
 
 pub fn add_routes(edit router: http.Router<Text>) {
   router.change("POST /accounts", add_account)
@@ -16,9 +17,7 @@ pub fn add_routes(edit router: http.Router<Text>) {
   router.change("DELETE /accounts/:id/token", revoke_token)
 }
 
-type Name = Text where 1 <= it.char_count() <= 200
-
-data NewAccount is Json { name: Name, role: Role }
+data NewAccount is Json { name: Title, role: Role }
 data Added is Json, Row { id: Int }
 
 fn add_account(registrar: Registrar, edit tx: Tx, new: NewAccount) -> Created<Added> {

@@ -21,5 +21,17 @@ pub Migrations is db.Schema {
         insert into account (name, role) values ('admin', 'registrar')
         """,
     ),
+    db.step(
+      "create_term",
+      """
+        create table term (
+          code text primary key,
+          starts_on date not null,
+          ends_on date not null check (starts_on <= ends_on),
+          is_required boolean not null,
+          constraint terms_never_overlap
+            exclude using gist (daterange(starts_on, ends_on, '[]') with &&))
+        """,
+    ),
   ]
 }

@@ -10,20 +10,23 @@ with scenarios
 const admin_token: Str = "the admin's token for tests"
 
 // The test database accepts any client, so its password is empty.
-with Keys, KeyChecks =
+pub fn test_keys() -> FakeKeys {
   FakeKeys.with_keys([("DATABASE_URL", "".bytes), ("ADMIN_TOKEN", admin_token.bytes)])
+}
 
-fn with_server(scene: fn()) { test_db.run(main, database.Migrations.steps, scene) }
+with Keys, KeyChecks = test_keys()
+
+pub fn with_server(scene: fn()) { test_db.run(main, database.Migrations.steps, scene) }
 
 fn with_token(name: Str, token: Str) -> TestClient {
   as_user(name).with_header("authorization", "Bearer {token}")
 }
 
-fn registrar() -> TestClient { with_token("registrar", admin_token) }
+pub fn registrar() -> TestClient { with_token("registrar", admin_token) }
 
-data Person { id: Int, client: TestClient }
+pub data Person { id: Int, client: TestClient }
 
-fn add_person(name: Str, role: Str) -> Person {
+pub fn add_person(name: Str, role: Str) -> Person {
   body = json.object().text("name", name).text("role", role).finish()
   id = registrar().post("/accounts", body).int_at("id")
   token = registrar().post("/accounts/{id}/token", "").text_at("token")
