@@ -60,3 +60,19 @@ Terms is tables.Shared { name = "term" }
 pub fn terms() -> sql.Rows<Terms> { Terms.rows().read_only() }
 
 pub fn editable_terms(_: Registrar) -> sql.Writable<Terms, sql.Everyone> { Terms.rows() }
+
+pub type Courses {}
+Courses is tables.Shared { name = "course" }
+
+pub fn courses() -> sql.Rows<Courses> { Courses.rows().read_only() }
+
+pub fn editable_courses(_: Registrar) -> sql.Writable<Courses, sql.Everyone> { Courses.rows() }
+
+pub type CreditChanges {}
+CreditChanges is tables.Shared { name = "credit_change" }
+
+pub fn credit_changes() -> sql.Rows<CreditChanges> { CreditChanges.rows().read_only() }
+
+pub fn editable_credit_changes(_: Registrar) -> sql.Writable<CreditChanges, sql.Everyone> {
+  CreditChanges.rows()
+}

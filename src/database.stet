@@ -33,5 +33,19 @@ pub Migrations is db.Schema {
             exclude using gist (daterange(starts_on, ends_on, '[]') with &&))
         """,
     ),
+    db.step(
+      "create_course",
+      """
+        create table course (
+          code text primary key,
+          title text not null,
+          is_repeatable boolean not null);
+        create table credit_change (
+          course text not null references course,
+          effective_on date not null,
+          credits numeric(5, 2) not null check (credits >= 0),
+          primary key (course, effective_on))
+        """,
+    ),
   ]
 }

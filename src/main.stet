@@ -12,11 +12,13 @@ import server/http
 import ./access { Role }
 import ./accounts
 import ./database
+import ./courses
 import ./terms
 
 fn add_routes(edit router: http.Router<Text>) {
   accounts.add_routes(edit router)
   terms.add_routes(edit router)
+  courses.add_routes(edit router)
   router.health("/healthz", () => true)
 }
 
