@@ -26,6 +26,14 @@ data TermBody is Json { starts_on: Day, ends_on: Day, is_required: Bool }
 
 fn put_term(registrar: Registrar, edit tx: Tx, code: Code, term: TermBody) {
   error.check(term.starts_on <= term.ends_on, "a term can't end before it starts")
+  overlapping = tx.all<Text>("""
+    select code from {access.terms()}
+    where code <> {code} and starts_on <= {term.ends_on} and ends_on >= {term.starts_on}
+    """)
+  if not overlapping.is_empty() {
+    fail error.conflict("it overlaps another term", code: "overlap")
+  }
+
   tx.execute("""
     insert into {access.editable_terms(registrar)} (code, starts_on, ends_on, is_required)
     values ({code}, {term.starts_on}, {term.ends_on}, {term.is_required})

@@ -13,7 +13,8 @@ test "the registrar keeps a calendar of terms that don't overlap" {
   with_server(() => {
     expect put("2027SP", "2027-01-10", "2027-05-15").status() == 204
     expect put("2026FA", "2026-08-25", "2026-12-15").status() == 204
-    expect put("2027SU", "2027-05-15", "2027-08-01").status() == 409
+    expect put("2027SU", "2027-05-01", "2027-08-01").status() == 409
+    expect put("2027SU", "2027-05-15", "2027-08-01").text_at("code") == "overlap"
     expect put("2027SU", "2027-08-01", "2027-06-01").status() == 400
     expect put("2026FA", "2026-08-20", "2026-12-15").status() == 204
 
