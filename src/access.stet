@@ -76,3 +76,12 @@ pub fn credit_changes() -> sql.Rows<CreditChanges> { CreditChanges.rows().read_o
 pub fn editable_credit_changes(_: Registrar) -> sql.Writable<CreditChanges, sql.Everyone> {
   CreditChanges.rows()
 }
+
+pub type Equivalences {}
+Equivalences is tables.Shared { name = "equivalence" }
+
+pub fn equivalences() -> sql.Rows<Equivalences> { Equivalences.rows().read_only() }
+
+pub fn editable_equivalences(_: Registrar) -> sql.Writable<Equivalences, sql.Everyone> {
+  Equivalences.rows()
+}

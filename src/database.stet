@@ -47,5 +47,18 @@ pub Migrations is db.Schema {
           primary key (course, effective_on))
         """,
     ),
+    db.step(
+      "create_equivalence",
+      """
+        create table equivalence (
+          id bigserial primary key,
+          course text not null references course,
+          counts_as text not null references course check (counts_as <> course),
+          taken_from date,
+          taken_until date check (taken_from <= taken_until));
+        create index equivalence_by_course on equivalence (course);
+        create index equivalence_by_counts_as on equivalence (counts_as)
+        """,
+    ),
   ]
 }

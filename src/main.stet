@@ -12,6 +12,7 @@ import server/http
 import ./access { Role }
 import ./accounts
 import ./database
+import ./equivalences
 import ./courses
 import ./terms
 
@@ -19,6 +20,7 @@ fn add_routes(edit router: http.Router<Text>) {
   accounts.add_routes(edit router)
   terms.add_routes(edit router)
   courses.add_routes(edit router)
+  equivalences.add_routes(edit router)
   router.health("/healthz", () => true)
 }
 
