@@ -85,3 +85,10 @@ pub fn equivalences() -> sql.Rows<Equivalences> { Equivalences.rows().read_only(
 pub fn editable_equivalences(_: Registrar) -> sql.Writable<Equivalences, sql.Everyone> {
   Equivalences.rows()
 }
+
+pub type Catalogs {}
+Catalogs is tables.Shared { name = "catalog" }
+
+pub fn catalogs() -> sql.Rows<Catalogs> { Catalogs.rows().read_only() }
+
+pub fn editable_catalogs(_: Registrar) -> sql.Writable<Catalogs, sql.Everyone> { Catalogs.rows() }

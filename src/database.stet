@@ -60,5 +60,17 @@ pub Migrations is db.Schema {
         create index equivalence_by_counts_as on equivalence (counts_as)
         """,
     ),
+    db.step(
+      "create_catalog",
+      """
+        create table catalog (
+          year integer primary key,
+          starts_on date not null,
+          ends_on date not null check (starts_on <= ends_on),
+          usable_until date not null check (ends_on <= usable_until),
+          constraint catalogs_never_overlap
+            exclude using gist (daterange(starts_on, ends_on, '[]') with &&))
+        """,
+    ),
   ]
 }

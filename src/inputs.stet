@@ -13,5 +13,8 @@ fn is_code(text: Str) -> Bool {
 
 pub type Title = Text where 1 <= it.char_count() <= 200
 
+// A catalog is known by its year.
+pub type Year = Int where 1900 <= it <= 2999
+
 // A list's `after` and `limit`.
 pub type Paging = owned.Wanted<100>

@@ -12,6 +12,7 @@ import server/http
 import ./access { Role }
 import ./accounts
 import ./database
+import ./catalogs
 import ./equivalences
 import ./courses
 import ./terms
@@ -21,6 +22,7 @@ fn add_routes(edit router: http.Router<Text>) {
   terms.add_routes(edit router)
   courses.add_routes(edit router)
   equivalences.add_routes(edit router)
+  catalogs.add_routes(edit router)
   router.health("/healthz", () => true)
 }
 

@@ -12,7 +12,8 @@ pub data Term is Row { code: Text, starts_on: Day, is_required: Bool, status: En
 
 // A catalog is in force from `starts_on` to `ends_on`. Students who earned it in that time may use
 // it until `usable_until`. All three days are included.
-pub data Catalog is Row { year: Int, starts_on: Day, ends_on: Day, usable_until: Day }
+pub data Catalog is Json { year: Int, starts_on: Day, ends_on: Day, usable_until: Day }
+pub Catalog is Row { keyed_by = ["year"] }
 
 // A student's right to one catalog, which may already have ended.
 pub data Right {
