@@ -92,3 +92,12 @@ Catalogs is tables.Shared { name = "catalog" }
 pub fn catalogs() -> sql.Rows<Catalogs> { Catalogs.rows().read_only() }
 
 pub fn editable_catalogs(_: Registrar) -> sql.Writable<Catalogs, sql.Everyone> { Catalogs.rows() }
+
+pub type Requirements {}
+Requirements is tables.Shared { name = "requirement" }
+
+pub fn requirements() -> sql.Rows<Requirements> { Requirements.rows().read_only() }
+
+pub fn editable_requirements(_: Registrar) -> sql.Writable<Requirements, sql.Everyone> {
+  Requirements.rows()
+}

@@ -72,5 +72,23 @@ pub Migrations is db.Schema {
             exclude using gist (daterange(starts_on, ends_on, '[]') with &&))
         """,
     ),
+    db.step(
+      "create_requirement",
+      """
+        create table requirement (
+          catalog integer not null references catalog,
+          program text not null,
+          code text not null,
+          position integer not null,
+          title text not null,
+          courses_needed integer check (courses_needed > 0),
+          credits_needed numeric(5, 2) check (credits_needed > 0),
+          courses text[],
+          max_age_years integer check (max_age_years between 1 and 100),
+          check (num_nonnulls(courses_needed, credits_needed) = 1),
+          primary key (catalog, program, code));
+        create index requirement_by_program on requirement (program, catalog)
+        """,
+    ),
   ]
 }

@@ -12,6 +12,7 @@ import server/http
 import ./access { Role }
 import ./accounts
 import ./database
+import ./programs
 import ./catalogs
 import ./equivalences
 import ./courses
@@ -23,6 +24,7 @@ fn add_routes(edit router: http.Router<Text>) {
   courses.add_routes(edit router)
   equivalences.add_routes(edit router)
   catalogs.add_routes(edit router)
+  programs.add_routes(edit router)
   router.health("/healthz", () => true)
 }
 
