@@ -1,11 +1,13 @@
 // Who is calling, and which rows they may reach. A statement takes each table from one of these
 // functions, so a handler can't forget whose rows they are.
 
+import error
 import json { Json }
 import keys
 import sql { Row }
 import server/auth
-import server/http { Staff }
+import server/db { Tx }
+import server/http { SignedIn, Staff }
 import server/tables
 
 // ## Callers
@@ -16,6 +18,10 @@ pub Role is Json
 pub Role is Row
 
 pub type Registrar = Staff<Text>
+
+fn account_id(caller: SignedIn<Text>) -> Int {
+  caller.id.to_int() else panic("sign_in gives a number")
+}
 
 // The first migration adds this account, which is a registrar's.
 const admin_id: Str = "1"
@@ -41,15 +47,9 @@ pub fn sign_in(request: http.SignInRequest, admin_token: keys.Key) -> auth.SignI
 // ## Accounts
 
 pub type Accounts {}
+Accounts is tables.Shared { name = "account" }
 
-Accounts is tables.OfMember {
-  name = "account"
-  member_column = "id"
-}
-
-pub fn accounts(registrar: Registrar) -> sql.Writable<Accounts, sql.Everyone> {
-  Accounts.whole().for_staff(registrar)
-}
+pub fn accounts(_: Registrar) -> sql.Writable<Accounts, sql.Everyone> { Accounts.rows() }
 
 // ## The university's records
 // Anyone who's signed in may read these, and only the registrar changes them.
@@ -100,4 +100,32 @@ pub fn requirements() -> sql.Rows<Requirements> { Requirements.rows().read_only(
 
 pub fn editable_requirements(_: Registrar) -> sql.Writable<Requirements, sql.Everyone> {
   Requirements.rows()
+}
+
+// ## Students' records
+// A student, their adviser and the registrar may read these.
+
+pub type Students {}
+Students is tables.Shared { name = "student" }
+
+pub data Student is Json, Row { id: Int, name: Text, program: Text, adviser_id: Int? }
+
+pub fn students(caller: SignedIn<Text>) -> sql.Rows<Student> {
+  me = account_id(caller)
+  var seen = Students.rows()
+  if caller.role != Int(Role.registrar) {
+    seen = seen.where_any(["id = {me}", "adviser_id = {me}"])
+  }
+
+  "select student.*, account.name from {seen} join {Accounts.rows()} on account.id = student.id"
+}
+
+pub fn editable_students(_: Registrar) -> sql.Writable<Students, sql.Everyone> { Students.rows() }
+
+// Shows that the caller may read this student's record.
+pub check Record { pub student: Student }
+
+// Anyone else gets 404, as if there were no such student.
+pub fn open_record(edit tx: Tx, caller: SignedIn<Text>, id: Int) -> Record {
+  Record { student: error.found(tx.find<Student>(students(caller), id)) }
 }

@@ -90,5 +90,15 @@ pub Migrations is db.Schema {
         create index requirement_by_program on requirement (program, catalog)
         """,
     ),
+    db.step(
+      "create_student",
+      """
+        create table student (
+          id bigint primary key references account,
+          program text not null,
+          adviser_id bigint references account);
+        create index student_by_adviser on student (adviser_id, id)
+        """,
+    ),
   ]
 }

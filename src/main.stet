@@ -12,6 +12,7 @@ import server/http
 import ./access { Role }
 import ./accounts
 import ./database
+import ./students
 import ./programs
 import ./catalogs
 import ./equivalences
@@ -25,6 +26,7 @@ fn add_routes(edit router: http.Router<Text>) {
   equivalences.add_routes(edit router)
   catalogs.add_routes(edit router)
   programs.add_routes(edit router)
+  students.add_routes(edit router)
   router.health("/healthz", () => true)
 }
 

@@ -163,3 +163,10 @@ fn delete_program(registrar: Registrar, edit tx: Tx, year: Year, program: Code) 
   table = access.editable_requirements(registrar)
   tx.must_change("delete from {table} where catalog = {year} and program = {program}")
 }
+
+// Fails with 400 unless some catalog has the program.
+pub fn check_exists(edit tx: Tx, program: Str) {
+  year =
+    tx.one<Int>("select catalog from {access.requirements()} where program = {program} limit 1")
+  _ = error.check_field("program", year, "isn't in any catalog")
+}
