@@ -129,3 +129,14 @@ pub check Record { pub student: Student }
 pub fn open_record(edit tx: Tx, caller: SignedIn<Text>, id: Int) -> Record {
   Record { student: error.found(tx.find<Student>(students(caller), id)) }
 }
+
+pub type Enrollments {}
+Enrollments is tables.Shared { name = "enrollment" }
+
+pub fn enrollments(record: Record) -> sql.Rows<Enrollments> {
+  Enrollments.rows().where("student_id = {record.student.id}").read_only()
+}
+
+pub fn editable_enrollments(_: Registrar) -> sql.Writable<Enrollments, sql.Everyone> {
+  Enrollments.rows()
+}

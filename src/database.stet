@@ -100,5 +100,16 @@ pub Migrations is db.Schema {
         create index student_by_adviser on student (adviser_id, id)
         """,
     ),
+    db.step(
+      "create_enrollment",
+      """
+        create table enrollment (
+          student_id bigint not null references student,
+          term text not null references term,
+          status text not null check (status in ('enrolled', 'approved_leave')),
+          primary key (student_id, term));
+        create index enrollment_by_term on enrollment (term)
+        """,
+    ),
   ]
 }

@@ -12,6 +12,7 @@ import server/http
 import ./access { Role }
 import ./accounts
 import ./database
+import ./enrollment
 import ./students
 import ./programs
 import ./catalogs
@@ -27,6 +28,7 @@ fn add_routes(edit router: http.Router<Text>) {
   catalogs.add_routes(edit router)
   programs.add_routes(edit router)
   students.add_routes(edit router)
+  enrollment.add_routes(edit router)
   router.health("/healthz", () => true)
 }
 
