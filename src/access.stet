@@ -140,3 +140,14 @@ pub fn enrollments(record: Record) -> sql.Rows<Enrollments> {
 pub fn editable_enrollments(_: Registrar) -> sql.Writable<Enrollments, sql.Everyone> {
   Enrollments.rows()
 }
+
+pub type Completions {}
+Completions is tables.Shared { name = "completion" }
+
+pub fn completions(record: Record) -> sql.Rows<Completions> {
+  Completions.rows().where("student_id = {record.student.id}").read_only()
+}
+
+pub fn editable_completions(_: Registrar) -> sql.Writable<Completions, sql.Everyone> {
+  Completions.rows()
+}

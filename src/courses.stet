@@ -68,12 +68,17 @@ fn put_credits(
   effective_on: Day,
   body: CreditsBody,
 ) {
-  _ = error.found(tx.find<Course>(access.courses(), code))
+  check_found(edit tx, code)
   tx.execute("""
     insert into {access.editable_credit_changes(registrar)} (course, effective_on, credits)
     values ({code}, {effective_on}, {body.credits})
     on conflict (course, effective_on) do update set credits = excluded.credits
     """)
+}
+
+// Fails with 404 if there's no such course.
+pub fn check_found(edit tx: Tx, code: Str) {
+  _ = error.found(tx.find<Course>(access.courses(), code))
 }
 
 // Fails with 400, naming the request's field, if there's no such course.

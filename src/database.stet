@@ -111,5 +111,22 @@ pub Migrations is db.Schema {
         create index enrollment_by_term on enrollment (term)
         """,
     ),
+    db.step(
+      "create_completion",
+      """
+        alter table enrollment add unique (student_id, term, status);
+        create table completion (
+          id bigserial primary key,
+          student_id bigint not null,
+          term text not null,
+          course text not null references course,
+          status text not null default 'enrolled' check (status = 'enrolled'),
+          unique (student_id, term, course),
+          constraint completed_while_enrolled
+            foreign key (student_id, term, status) references enrollment (student_id, term, status));
+        create index completion_by_course on completion (course, term);
+        create index completion_by_term on completion (term)
+        """,
+    ),
   ]
 }

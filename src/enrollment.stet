@@ -24,6 +24,11 @@ pub fn calendar_of(edit tx: Tx, record: Record) -> List<rights.Term> {
     """)
 }
 
+pub fn is_enrolled(edit tx: Tx, record: Record, term: Str) -> Bool {
+  status = tx.one<Enrollment>("select status from {access.enrollments(record)} where term = {term}")
+  status is some(:enrolled)
+}
+
 data Period is Json { term: Text, status: Enrollment }
 data Periods is Json { items: List<Period> }
 

@@ -6,12 +6,15 @@ import cores
 import keys
 import settings
 import system
+import tzdata
+import zone { Zone }
 import server/config
 import server/db { Db, Tx }
 import server/http
 import ./access { Role }
 import ./accounts
 import ./database
+import ./completions
 import ./enrollment
 import ./students
 import ./programs
@@ -29,6 +32,7 @@ fn add_routes(edit router: http.Router<Text>) {
   programs.add_routes(edit router)
   students.add_routes(edit router)
   enrollment.add_routes(edit router)
+  completions.add_routes(edit router)
   router.health("/healthz", () => true)
 }
 
@@ -42,6 +46,8 @@ fn main() {
     fail config.invalid("ADMIN_TOKEN", "it's under 16 bytes, so it could be guessed")
   }
 
+  time_zone =
+    settings.parsed("TIME_ZONE", tzdata.load, "a zone such as America/Chicago") else Zone.new_utc()
   http_config = http.Config { max_body: 65_536, staff_role: Int(Role.registrar) }
 
   // Check the settings first, since a migration can't be undone.
@@ -55,7 +61,7 @@ fn main() {
   // Up to four cores serve requests. They share what's created above, and the database's
   // connections. Each has its own copy of anything that's created inside this call.
   cores.each(config.core_count(port), _ => {
-    with Db = opened {
+    with Db = opened, settings.Given = settings.give(time_zone) {
       http.serve(
         host,
         port,
