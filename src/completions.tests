@@ -39,6 +39,21 @@ test "a completed course has the credits of its term, whenever it's recorded" {
   })
 }
 
+test "only a correction changes the credits that a student has earned" {
+  with_server(() => {
+    id = enrolled_student()
+    expect put(id, "2024FA", "CS101").status() == 204
+    expect courses.set_credits("CS101", "2024-08-25", "4").text_at("code") == "changes_history"
+    expect courses.set_credits("CS101", "2024-08-26", "4").status() == 204
+    expect terms.put("2024FA", "2024-08-26", "2024-12-15").status() == 409
+    expect credits_of(id, 0) == "3.00"
+
+    correction = `{"credits":2,"is_correction":true}`
+    expect registrar().put("/courses/CS101/credits/2000-01-01", correction).status() == 204
+    expect credits_of(id, 0) == "2.00"
+  })
+}
+
 test "a course can only be completed in a term of enrollment in which it had credits" {
   with_server(() => {
     id = enrolled_student()

@@ -59,7 +59,7 @@ fn put_course(registrar: Registrar, edit tx: Tx, code: Code, course: CourseBody)
 
 type CourseCredits = Credits where 0 <= it <= 100
 
-data CreditsBody is Json { credits: CourseCredits }
+data CreditsBody is Json { credits: CourseCredits, is_correction: Bool = false }
 
 fn put_credits(
   registrar: Registrar,
@@ -69,11 +69,29 @@ fn put_credits(
   body: CreditsBody,
 ) {
   check_found(edit tx, code)
+  before = credit_history(edit tx, code)
   tx.execute("""
     insert into {access.editable_credit_changes(registrar)} (course, effective_on, credits)
     values ({code}, {effective_on}, {body.credits})
     on conflict (course, effective_on) do update set credits = excluded.credits
     """)
+
+  // A slip in the date would otherwise quietly change what students have already earned.
+  if body.is_correction { return }
+  after = credit_history(edit tx, code)
+  completed_in = tx.all<Day>("""
+    select starts_on from {access.terms()}
+    where code in (select term from {access.editable_completions(registrar)} where course = {code})
+    """)
+
+  if completed_in.any(
+    day => credit.credits_in_term(before, day) != credit.credits_in_term(after, day)
+  ) {
+    fail error.conflict(
+      "that changes completed courses' credits, so it needs is_correction",
+      code: "changes_history",
+    )
+  }
 }
 
 // Fails with 404 if there's no such course.

@@ -1,5 +1,6 @@
 // The tables, and the constraints that hold whichever route writes to them.
 import server/db
+import server/db_rules
 import server/idempotency_sql
 
 pub type Migrations {}
@@ -127,6 +128,15 @@ pub Migrations is db.Schema {
         create index completion_by_course on completion (course, term);
         create index completion_by_term on completion (term)
         """,
+    ),
+    db_rules.on_update(
+      "graded_term_keeps_its_dates",
+      "term",
+      """
+        (new.starts_on = old.starts_on and new.ends_on = old.ends_on)
+          or not exists (select 1 from completion where completion.term = new.code)
+        """,
+      message: "A term's dates can't change once a course has been completed in it.",
     ),
   ]
 }
