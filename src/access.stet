@@ -151,3 +151,22 @@ pub fn completions(record: Record) -> sql.Rows<Completions> {
 pub fn editable_completions(_: Registrar) -> sql.Writable<Completions, sql.Everyone> {
   Completions.rows()
 }
+
+pub type Exceptions {}
+Exceptions is tables.Shared { name = "exception" }
+
+pub fn exceptions(record: Record) -> sql.Rows<Exceptions> {
+  Exceptions.rows().where("student_id = {record.student.id}").read_only()
+}
+
+// Only the student's own adviser changes these. Not even the registrar does.
+pub fn editable_exceptions(
+  caller: SignedIn<Text>,
+  record: Record,
+) -> sql.Writable<Exceptions, sql.Everyone> {
+  if record.student.adviser_id != account_id(caller) {
+    fail error.forbidden("only the student's adviser may do that")
+  }
+
+  Exceptions.rows().restrict_to("student_id = {record.student.id}")
+}

@@ -138,5 +138,28 @@ pub Migrations is db.Schema {
         """,
       message: "A term's dates can't change once a course has been completed in it.",
     ),
+    db.step(
+      "create_exception",
+      """
+        create table exception (
+          id bigserial primary key,
+          student_id bigint not null references student,
+          catalog integer not null,
+          program text not null,
+          requirement text not null,
+          kind text not null check (kind in ('waiver', 'substitution', 'extension')),
+          course text references course check ((course is null) = (kind = 'waiver')),
+          counts_until date check ((counts_until is not null) = (kind = 'extension')),
+          reason text not null,
+          approved_by bigint not null references account,
+          approved_at timestamptz not null default now(),
+          -- It's deferred because saving a program deletes its requirements and adds them again.
+          foreign key (catalog, program, requirement) references requirement
+            deferrable initially deferred);
+        create unique index exception_once
+          on exception (student_id, catalog, program, requirement, kind, coalesce(course, ''));
+        create index exception_by_requirement on exception (catalog, program, requirement)
+        """,
+    ),
   ]
 }

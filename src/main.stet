@@ -14,6 +14,7 @@ import server/http
 import ./access { Role }
 import ./accounts
 import ./database
+import ./exceptions
 import ./completions
 import ./enrollment
 import ./students
@@ -33,6 +34,7 @@ fn add_routes(edit router: http.Router<Text>) {
   students.add_routes(edit router)
   enrollment.add_routes(edit router)
   completions.add_routes(edit router)
+  exceptions.add_routes(edit router)
   router.health("/healthz", () => true)
 }
 
