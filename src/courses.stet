@@ -47,6 +47,10 @@ pub fn credit_history(edit tx: Tx, course: Str) -> List<CreditChange> {
   )
 }
 
+pub fn repeatable(edit tx: Tx) -> Set<Text> {
+  Set.of(tx.all<Text>("select code from {access.courses()} where is_repeatable"))
+}
+
 data CourseBody is Json { title: Title, is_repeatable: Bool = false }
 
 fn put_course(registrar: Registrar, edit tx: Tx, code: Code, course: CourseBody) {

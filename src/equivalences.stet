@@ -35,6 +35,18 @@ fn list_equivalences(_: SignedIn<Text>, filter: Filter, paging: Paging) -> Page<
   db.page<Listed>(rows, "id", paging.page())
 }
 
+// Every equivalence that a chain from these courses could pass through, whatever its dates.
+pub fn reached_from(edit tx: Tx, codes: [Text]) -> List<Equivalence> {
+  tx.all<Equivalence>("""
+    with recursive reached (code) as (
+      select unnest({codes}::text[])
+      union
+      select counts_as from {access.equivalences()} join reached on course = reached.code)
+    select equivalence.* from {access.equivalences()} join reached on course = reached.code
+    order by id
+    """)
+}
+
 data NewEquivalence is Json { course: Code, counts_as: Code, taken_from: Day?, taken_until: Day? }
 data Added is Json { id: Int }
 

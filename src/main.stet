@@ -14,6 +14,7 @@ import server/http
 import ./access { Role }
 import ./accounts
 import ./database
+import ./audits
 import ./exceptions
 import ./completions
 import ./enrollment
@@ -35,6 +36,7 @@ fn add_routes(edit router: http.Router<Text>) {
   enrollment.add_routes(edit router)
   completions.add_routes(edit router)
   exceptions.add_routes(edit router)
+  audits.add_routes(edit router)
   router.health("/healthz", () => true)
 }
 

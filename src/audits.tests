@@ -1,0 +1,147 @@
+import keys { KeyChecks }
+import server/scenarios { Reply }
+import ./main { Person, registrar, test_keys, with_server }
+import ./students
+import ./catalogs
+
+with scenarios, Keys, KeyChecks = test_keys()
+
+const lab: Str =
+  `{"code":"lab","title":"Lab","need":{"courses":1},"courses":["BIO1"],"max_age_years":3}`
+
+// Today is 2027-03-01. CS101 became CS110 in the catalog of 2025, and the catalog of 2026 added a
+// lab whose credit expires. Ann began in 2023, and took the year after that as approved leave.
+pub fn set_up_ann() -> (Person, Person) {
+  for code in ["CS101", "CS110", "BIO1", "ART1"] { courses.add(code) }
+  expect equivalences.renumber("CS101", "CS110", "2025-08-01").status() == 201
+  for year in 2022..=2027 {
+    catalogs.add(year)
+    enrollment.add_academic_year(year)
+    intro = programs.intro.replace("CS101", if year < 2025 { "CS101" } else { "CS110" })
+    requirements: List<Str> = if year < 2026 { [intro, programs.free] } else { [intro, lab] }
+    expect programs.put(year, requirements).status() == 204
+  }
+
+  (ann, ada) = students.add("ann")
+  for term in ["2023FA", "2024SP", "2025FA", "2026SP", "2026FA", "2027SP"] {
+    expect enrollment.put(ann.id, term).status() == 204
+  }
+
+  for term in ["2024FA", "2025SP"] {
+    expect enrollment.put(ann.id, term, "approved_leave").status() == 204
+  }
+
+  for (term, course) in [("2023FA", "CS101"), ("2023FA", "BIO1"), ("2026FA", "ART1")] {
+    expect completions.put(ann.id, term, course).status() == 204
+  }
+
+  (ann, ada)
+}
+
+fn audit(student: Person, query: Str = "") -> Reply {
+  student.client.get("/students/{student.id}/audit{query}")
+}
+
+// Each available catalog, and whether it's complete.
+fn summary(report: Reply) -> Text {
+  List
+    .filled_by(report.int_at("available.size"), at => {
+      is_complete = report.json_at("available.{at}.audit.is_complete") == "true"
+      "{report.int_at("available.{at}.catalog")} {if is_complete { "done" } else { "open" }}"
+    })
+    .join(", ")
+}
+
+test "a student is audited through leave, a renumbering and expired credit" {
+  with_server(() => {
+    (ann, _) = set_up_ann()
+    report = audit(ann)
+    expect report.text_at("on") == "2027-03-01"
+    expect summary(report) == "2023 done, 2025 done, 2026 open"
+    expect report.text_at("available.1.audit.requirements.0.courses.0.counts_as") == "CS110"
+
+    remaining_lab = "available.2.audit.requirements.1"
+    expect report.json_at("{remaining_lab}.remaining") == `{"courses":1}`
+    expect report.text_at("{remaining_lab}.expired.0.counts_until") == "2026-12-15"
+    expect report.json_at("{remaining_lab}.options") == `["BIO1"]`
+
+    last_good_day = audit(ann, "?on=2026-12-15")
+    expect summary(last_good_day) == "2023 done, 2025 done, 2026 done"
+    expect last_good_day.text_at("available.2.audit.progress_holds_until") == "2026-12-15"
+    expect summary(audit(ann, "?on=2026-12-14")) == "2023 open, 2025 open, 2026 done"
+  })
+}
+
+test "a break without leave loses the catalogs before it, and no exception brings one back" {
+  with_server(() => {
+    (ann, ada) = set_up_ann()
+    expect exceptions.send(ada.client, ann.id, 2023, "free", exceptions.waiver).status() == 201
+    expect registrar().delete("/students/{ann.id}/enrollment/2025SP").status() == 204
+
+    report = audit(ann)
+    expect summary(report) == "2025 done, 2026 open"
+    expect report.json_at("unavailable")
+      == `[{"catalog":2023,"reason":"break_in_enrollment","usable_until":"2025-01-09","missed_term":"2025SP"}]`
+  })
+}
+
+test "a catalog lasts until the next term without enrollment or leave, or its time limit" {
+  with_server(() => {
+    (ann, _) = set_up_ann()
+    expect audit(ann).text_at("available.0.usable_until") == "2027-08-24"
+    expect audit(ann).text_at("available.0.missed_term") == "2027FA"
+    expect audit(ann, "?on=2027-08-24").int_at("available.size") == 3
+    expect audit(ann, "?on=2027-08-25").int_at("available.size") == 0
+
+    for term in ["2027FA", "2028SP"] {
+      expect enrollment.put(ann.id, term, "approved_leave").status() == 204
+    }
+
+    expect audit(ann).text_at("available.0.usable_until") == "2029-07-31"
+    expect audit(ann, "?on=2029-08-01").text_at("unavailable.0.reason") == "time_limit"
+  })
+}
+
+test "an exception counts only in its own catalog and program, and for its own student" {
+  with_server(() => {
+    (ann, ada) = set_up_ann()
+    (bo, bea) = students.add("bo")
+    expect programs.put(2026, [lab], "BS-BIO").status() == 204
+    expect exceptions.send(bea.client, bo.id, 2026, "lab", exceptions.waiver).status() == 201
+    expect exceptions.send(ada.client, ann.id, 2027, "lab", exceptions.waiver).status() == 201
+    expect summary(audit(ann)) == "2023 done, 2025 done, 2026 open"
+
+    details = each(
+      exceptions.waiver,
+      `"kind":"substitution","course":"ART1"`,
+      `"kind":"extension","course":"BIO1","counts_until":"2027-03-01"`,
+    )
+
+    expect exceptions.send(ada.client, ann.id, 2026, "lab", details).status() == 201
+    expect summary(audit(ann)) == "2023 done, 2025 done, 2026 done"
+    expect summary(audit(ann, "?program=BS-BIO")) == "2026 open"
+    expect audit(ann, "?program=BA-ART").status() == 400
+    expect bea.client.get("/students/{ann.id}/audit").status() == 404
+  })
+}
+
+test "an audit follows a chain of numbers, and counts a retake once at its own credits" {
+  with_server(() => {
+    (ann, _) = set_up_ann()
+    courses.add("CS120", "4")
+    expect equivalences.renumber("CS110", "CS120", "2026-08-01").status() == 201
+    expect courses.set_credits("BIO1", "2026-08-01", "9").status() == 204
+    expect completions.put(ann.id, "2026FA", "CS120").status() == 204
+    expect registrar().delete("/students/{ann.id}/completions/2026FA/ART1").status() == 204
+
+    // CS120 is CS101 again, so the electives have only BIO1, at the 3 credits that it had.
+    report = audit(ann)
+    expect report.json_at("available.0.audit.requirements.1.remaining") == `{"credits":1.00}`
+    expect report.int_at("available.0.audit.unused.size") == 1
+
+    expect registrar().put("/courses/BIO1", `{"title":"Lab","is_repeatable":true}`).status() == 204
+    expect completions.put(ann.id, "2026SP", "BIO1").status() == 204
+    expect registrar().delete("/students/{ann.id}/completions/2023FA/CS101").status() == 204
+    expect summary(audit(ann)) == "2023 done, 2025 done, 2026 done"
+  })
+}
