@@ -1,6 +1,7 @@
 // These tests run the real server beside an empty database, on a simulated network and clock.
 import json
 import keys { FakeKeys }
+import server/access_test { Customer }
 import server/db { Schema }
 import server/scenarios { TestClient, anonymous, as_user }
 import server/test_db
@@ -54,4 +55,80 @@ test "only a registrar hands out tokens, and one that's replaced or revoked stop
     expect clerk.client.post(path, "").status() == 401
     expect registrar().post("/accounts/99/token", "").status() == 404
   })
+}
+
+fn with_university(scene: fn()) {
+  with_server(() => {
+    catalogs.add(2024)
+    electives = `{"code":"free","title":"Electives","need":{"credits":4},"max_age_years":5}`
+    for program in ["BS-CS", "BA-ART"] {
+      expect programs.put(2024, [electives], program).status() == 204
+    }
+
+    enrollment.add_academic_year(2024)
+    for code in ["CS101", "CS110"] { courses.add(code) }
+    scene()
+  })
+}
+
+const registrar_routes: List<Text> = [
+  "/accounts/*",
+  "PUT DELETE /terms/*",
+  "PUT /courses/*",
+  "POST DELETE /equivalences/*",
+  "POST /renumberings",
+  "PUT DELETE /catalogs/*",
+  "PUT /students/:id",
+  "PUT DELETE /students/:id/enrollment/*",
+  "PUT DELETE /students/:id/completions/*",
+]
+
+// A student and their adviser are kept apart from every other such pair.
+fn set_up_pair(name: Str) -> Customer {
+  (student, adviser) = students.add(name)
+  expect enrollment.put(student.id, "2024FA").status() == 204
+  expect enrollment.put(student.id, "2025SP", "approved_leave").status() == 204
+  expect completions.put(student.id, "2024FA", "CS101").status() == 204
+  for details in [
+    `"kind":"extension","course":"CS110","counts_until":"2030-01-01"`,
+    `"kind":"substitution","course":"CS110"`,
+  ] {
+    expect exceptions.send(adviser.client, student.id, 2024, "free", details).status() == 201
+  }
+
+  // The test copies these requests, which it can't make up by itself.
+  expect equivalences.renumber("CS101", "CS110", "2025-08-01").status() == 201
+  expect courses.set_credits("CS110", "2025-08-01", "4").status() == 204
+  catalogs.add(2030)
+  expect programs.put(2030, [programs.free]).status() == 204
+  expect registrar().get("/catalogs/2024/programs/BS-CS").status() == 200
+  expect registrar().delete("/catalogs/2030/programs/BS-CS").status() == 204
+  expect registrar().delete("/catalogs/2030").status() == 204
+  next = registrar().get("/catalogs/2024/programs?limit=1").text_at("next")
+  expect registrar().get("/catalogs/2024/programs?after={next}").status() == 200
+  expect terms.put("2030FA", "2030-08-25", "2030-12-15").status() == 204
+  expect registrar().delete("/terms/2030FA").status() == 204
+
+  Customer {
+    people: [adviser.client, student.client],
+    staff: [registrar()],
+    staff_only: registrar_routes,
+    never_changes: [([student.client], "select * from exception")],
+  }
+}
+
+// This finds each route by itself, including any that's added later.
+test "each route keeps students apart, and the registrar's routes to the registrar" {
+  set_time_limit(5m)
+  access_test.run(
+    with_university,
+    set_up_pair,
+    [
+      :shared_reply("GET /terms"),
+      :shared("GET /courses/*"),
+      :shared("GET /catalogs/*"),
+      :shared("GET /equivalences"),
+    ],
+    read_rows: test_db.rows,
+  )
 }

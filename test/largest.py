@@ -1,0 +1,105 @@
+#!/usr/bin/env python3
+"""Runs the built server, and audits the largest record under the largest programs."""
+import http.client, json, os, random, subprocess, sys, time
+from concurrent.futures import ThreadPoolExecutor
+
+TOKEN = "a token for this script only"
+COURSES, COMPLETIONS, REQUIREMENTS, EXCEPTIONS = 1000, 300, 100, 200
+YEARS = range(2014, 2020)
+
+
+def call(method, path, body=None, token=TOKEN, status=(200, 201, 204)):
+    connection = http.client.HTTPConnection("127.0.0.1", int(os.environ["PORT"]), timeout=60)
+    headers = {"authorization": f"Bearer {token}", "content-type": "application/json"}
+    connection.request(method, path, body and json.dumps(body, separators=(",", ":")), headers)
+    reply = connection.getresponse()
+    text = reply.read()
+    connection.close()
+    assert reply.status in status, (method, path, reply.status, text[:300])
+    return json.loads(text) if text.startswith(b"{") else None
+
+
+def wait_until_ready():
+    for _ in range(600):
+        try:
+            return call("GET", "/healthz")
+        except (OSError, AssertionError):
+            time.sleep(0.1)
+    sys.exit("the server didn't start")
+
+
+def requirement(rng, number, codes):
+    made = {"code": f"r{number}", "title": "A requirement"}
+    made["need"] = {"credits": rng.randint(5, 14)} if number % 3 else {"courses": 2}
+    made["courses"] = codes if number < 5 else rng.sample(codes, 40)
+    if number % 2:
+        made["max_age_years"] = rng.randint(1, 8)
+    return made
+
+
+def set_up(rng):
+    """Returns the student's path. The lists overlap at random, which is the hardest to search."""
+    codes = [f"C{number}" for number in range(COURSES)]
+    for code in codes:
+        call("PUT", f"/courses/{code}", {"title": code})
+        call("PUT", f"/courses/{code}/credits/2000-01-01", {"credits": rng.randint(1, 5)})
+
+    for old, new in zip(codes[:100], codes[-100:]):
+        call("POST", "/renumberings", {"old_code": old, "new_code": new, "effective_on": "2020-08-01"})
+
+    terms = []
+    for year in YEARS:
+        dates = {"starts_on": f"{year}-01-01", "ends_on": f"{year}-12-31", "usable_until": "2999-12-31"}
+        call("PUT", f"/catalogs/{year}", dates)
+        program = [requirement(rng, number, codes) for number in range(REQUIREMENTS)]
+        call("PUT", f"/catalogs/{year}/programs/BIG", {"requirements": program})
+        for month in (1, 5, 9):
+            terms.append(f"{year}-{month}")
+            dates = {"starts_on": f"{year}-{month:02}-10", "ends_on": f"{year}-{month + 3:02}-20"}
+            call("PUT", f"/terms/{terms[-1]}", {**dates, "is_required": True})
+
+    adviser = call("POST", "/accounts", {"name": "Ada", "role": "adviser"})["id"]
+    student = "/students/%d" % call("POST", "/accounts", {"name": "Ann", "role": "student"})["id"]
+    call("PUT", student, {"program": "BIG", "adviser_id": adviser})
+    for term in terms:
+        call("PUT", f"{student}/enrollment/{term}", {"status": "enrolled"})
+
+    for code in codes[:COMPLETIONS]:
+        call("PUT", f"{student}/completions/{rng.choice(terms)}/{code}")
+    assert call("PUT", f"{student}/completions/{terms[0]}/C999", status=[409])["code"] == "too_many"
+
+    token = call("POST", f"/accounts/{adviser}/token")["token"]
+    for number in range(EXCEPTIONS + 1):
+        exception = {"catalog": rng.choice(YEARS), "requirement": f"r{number % REQUIREMENTS}"}
+        exception.update(kind="substitution", course=codes[number], reason="r" * 2000)
+        call("POST", f"{student}/exceptions", exception, token, [201 if number < EXCEPTIONS else 409])
+    return student
+
+
+def check(report):
+    assert [option["catalog"] for option in report["available"]] == list(YEARS)
+    for option in report["available"]:
+        audit = option["audit"]
+        used = [course["id"] for line in audit["requirements"] for course in line["courses"]]
+        assert len(audit["requirements"]) == REQUIREMENTS and len(used) > COMPLETIONS / 2
+        everything = used + [course["id"] for course in audit["unused"]]
+        assert len(everything) == len(set(everything)) == COMPLETIONS
+
+
+server = subprocess.Popen([os.environ["PROGRAM"]], env={**os.environ, "ADMIN_TOKEN": TOKEN}, stderr=subprocess.DEVNULL)
+try:
+    wait_until_ready()
+    student = set_up(random.Random(1))
+    assert len(call("GET", f"{student}/exceptions")["items"]) == EXCEPTIONS
+
+    started = time.monotonic()
+    report = call("GET", f"{student}/audit?on=2020-01-01")
+    print(f"the largest audit took {time.monotonic() - started:.1f} s")
+    check(report)
+
+    with ThreadPoolExecutor(3) as pool:
+        again = pool.map(lambda _: call("GET", f"{student}/audit?on=2020-01-01"), range(3))
+        assert all(other == report for other in again)
+finally:
+    server.terminate()
+    server.wait()
