@@ -40,6 +40,8 @@ test "the registrar adds accounts, and a stranger can't" {
     expect registrar().post("/accounts", body).int_at("id") == 2
     expect registrar().post("/accounts", `{"name":"Ann","role":"dean"}`).status() == 400
     expect anonymous().post("/accounts", body).status() == 401
+    expect registrar().get("/accounts").json_at("items.1")
+      == `{"id":2,"name":"Ann","role":"student"}`
   })
 }
 
