@@ -34,7 +34,8 @@ pub data Unavailable is Json {
 pub data Options { available: List<Available>, unavailable: List<Unavailable> }
 
 // For claims. The student may use the catalog on each day until the one shown, and not on the next,
-// and the audit has that catalog's requirements, all of them and no others.
+// and the audit has that catalog's requirements, all of them and no others. It's complete just
+// when nothing remains of any.
 spec fn is_under(option: Available, catalog: Catalog, records: Records, on: Day) -> Bool {
   own = records.requirements.filter(requirement => requirement.catalog == catalog.year)
   lines = option.audit.requirements
@@ -48,6 +49,7 @@ spec fn is_under(option: Available, catalog: Catalog, records: Records, on: Day)
     and on <= option.usable_until
     and has_exact_last_day
     and degree.share_no_course(lines)
+    and option.audit.is_complete == lines.all(line => line.remaining.units() == 0)
     and lines.size == own.size
     and every at, line in lines { degree.is_fair(line, own[at], records.student, on) }
 }
