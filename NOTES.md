@@ -5,6 +5,7 @@
 - **Does leave stop the clock?** Here it doesn't. A catalog's time limit and a course's age run on during leave.
 - **What makes a catalog or credit expire?** The spec gives no periods. The registrar gives each catalog a last day, and may give a requirement a greatest age for its courses.
 - **Who approves leave?** Here the registrar records it, as part of enrollment. Advisers approve only exceptions to requirements, and can't bring back a lost catalog.
+- **Is there a total of credits for the degree?** Not as a requirement of its own, since every course would then fill two. The registrar states the balance as electives that take any course.
 - **Do grades matter?** The spec has none, so there are none. The registrar records a course only if the student earned its credit.
 
 ## Rules that must always hold
@@ -13,5 +14,21 @@
 3. A course that I completed is worth the credits that it had in the term when I took it.
 4. One completed course fills at most one requirement in an audit, and expired credit fills none.
 5. An audit never mixes catalogs: its requirements and its exceptions all belong to one.
-6. If my courses can be arranged to finish the degree, I'm not told that something remains.
+6. If my courses can be arranged to finish the degree, I'm not told that something remains. If the search has to stop early, the audit says so.
 7. Only I, my adviser and the registrar see my record. Only my adviser approves my exceptions, and only the registrar changes the rest.
+
+## Other rules
+- A term earns the catalog that's in force on the term's first day, from that day on.
+- A required term with neither enrollment nor leave is a break from its first day. Recording either later mends it.
+- Only terms in the calendar can be missed. So the registrar has to keep it complete, and a catalog's last day is its time limit until the student's next open term has been entered.
+- A student who comes back from a break while a catalog is still in force earns it again. Courses from before a break still count.
+- A course can be recorded, and counts, from its term's last day. Its age runs from that day too, and it counts through the anniversary.
+- A change of credits that would alter a completed course is refused, unless it's marked `is_correction`. Then it applies to everyone who took the course in those terms.
+- An equivalence goes one way, and applies by the first day of the term in which the course was taken. A chain holds if each link covers that day. The course keeps its own credits.
+- A code always means one course, and is case-sensitive. A number that's reused for a different course needs a new code.
+- A course that's taken again, under any equivalent number, counts once unless it's repeatable. So do two courses that both count as one that the program lists.
+- A course's credits aren't split, so a surplus in one requirement is lost.
+- An exception belongs to the program that the student had when it was approved, names a course by the code that it was taken under, and outlasts a change of adviser. A substitute still has to be recent enough.
+- The registrar may correct a catalog or a program at any time, and audits follow. A requirement that has an exception can't be removed.
+- An audit for another day uses today's records and exceptions, without the courses that end after that day.
+- A student can have 300 completed courses and 200 exceptions, and a program 100 requirements. Credits have two decimal places, and dates are in the years 1900 to 2999.

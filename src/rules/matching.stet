@@ -50,6 +50,7 @@ fn Problem.earned(self, fills: Fills, requirement: Int) -> Int {
 // Gives the requirement one more course that adds at least `least`. It may take one from another
 // requirement, if that can get one as large in its place. `least_tried` has the least that each
 // requirement has looked for, which stops the chain from going in a circle.
+// allow(may-not-terminate): each call lowers an item of `least_tried`, and none goes below 1.
 fn Problem.add_course(
   self,
   edit fills: Fills,

@@ -87,6 +87,7 @@ fn Search.new(problem: Problem, start: Fills) -> Search {
 }
 
 // Tries the ways to serve this requirement and those after it.
+// allow(may-not-terminate): each call takes a course or moves on to the next requirement.
 fn Search.serve(edit self, columns: [Column], requirement: Int, edit budget: Budget) {
   // This is exact up to and including this requirement, and hopeful after it.
   hope = List.filled_by(@offers.size, at => min(@offers[at], @problem.needs[at]))
