@@ -3,6 +3,7 @@ import server/scenarios { Reply }
 import ./main { Person, registrar, test_keys, with_server }
 import ./students
 import ./catalogs
+import ./rules/requirement { Amount }
 
 with scenarios, Keys, KeyChecks = test_keys()
 
@@ -143,5 +144,143 @@ test "an audit follows a chain of numbers, and counts a retake once at its own c
     expect completions.put(ann.id, "2026SP", "BIO1").status() == 204
     expect registrar().delete("/students/{ann.id}/completions/2023FA/CS101").status() == 204
     expect summary(audit(ann)) == "2023 done, 2025 done, 2026 done"
+  })
+}
+
+fn listing(code: Str, need: Amount, listed: [Str], years: Int? = none) -> Text {
+  var body = json.object().put("code", code).put("title", code).put("need", need)
+  if years is some(limit) { body = body.put("max_age_years", limit) }
+  body.put("courses", listed.map(course => Text(course))).finish()
+}
+
+const quant: Text = listing("quant", :courses(1), ["CS100", "MATH100"])
+const cs100: Text = listing("cs100", :courses(1), ["CS100"])
+
+// A student under the catalog of 2023, who passed these courses in the fall of that year.
+fn set_up_degree(requirements: [Str], passed: [Str]) -> (Person, Person) {
+  for code in ["CS100", "CS110", "MATH100", "HUM100", "HUM101", "HUM102"] { courses.add(code) }
+  catalogs.add(2023)
+  expect programs.put(2023, requirements).status() == 204
+  for year in 2023..=2024 { enrollment.add_academic_year(year) }
+
+  (ann, ada) = students.add("ann")
+  for term in ["2023FA", "2024SP", "2024FA", "2025SP"] {
+    expect enrollment.put(ann.id, term).status() == 204
+  }
+
+  for course in passed {
+    expect completions.put(ann.id, "2023FA", course).status() == 204
+  }
+
+  (ann, ada)
+}
+
+// Each line of the first audit, with its courses, what remains and its options.
+fn lines(report: Reply) -> List<Text> {
+  List.filled_by(report.int_at("available.0.audit.requirements.size"), at => {
+    line = "available.0.audit.requirements.{at}"
+    held = List.filled_by(report.int_at("{line}.courses.size"), course => {
+      report.text_at("{line}.courses.{course}.course")
+    })
+
+    (remaining, options) = (report.json_at("{line}.remaining"), report.json_at("{line}.options"))
+    "{report.text_at("{line}.code")} has [{held.join(",")}], lacks {remaining} of {options}"
+  })
+}
+
+test "a required course fills its own requirement, though a choice is listed before it" {
+  with_server(() => {
+    (ann, _) = set_up_degree([quant, cs100], passed: ["CS100"])
+    expect lines(audit(ann)) == [
+      `quant has [], lacks {"courses":1} of ["MATH100"]`,
+      `cs100 has [CS100], lacks {"courses":0} of []`,
+    ]
+
+    expect ann.client.get("/catalogs/2023/programs/BS-CS").json_at("requirements")
+      == "[{quant},{cs100}]"
+
+    expect completions.put(ann.id, "2024SP", "MATH100").status() == 204
+    expect summary(audit(ann)) == "2023 done"
+  })
+}
+
+test "a requirement that needs all of its courses is filled before a choice" {
+  with_server(() => {
+    humanities = listing("humanities", :credits(6), ["HUM100", "HUM101", "HUM102"])
+
+    // A course that's listed twice is still one course.
+    listed: List<Str> = each(["CS100", "HUM100"], ["CS100", "HUM100", "CS100"])
+    core = listing("core", :courses(2), listed)
+    (ann, _) = set_up_degree([humanities, core], passed: ["HUM100", "HUM101"])
+    expect lines(audit(ann)) == [
+      `humanities has [HUM101], lacks {"credits":3.00} of ["HUM102"]`,
+      `core has [HUM100], lacks {"courses":1} of ["CS100"]`,
+    ]
+  })
+}
+
+test "a required course that's waived is free for a choice" {
+  with_server(() => {
+    (ann, ada) = set_up_degree([quant, cs100], passed: ["CS100"])
+    expect exceptions.send(ada.client, ann.id, 2023, "cs100", exceptions.waiver).status() == 201
+    expect lines(audit(ann))[0] == `quant has [CS100], lacks {"courses":0} of []`
+    expect summary(audit(ann)) == "2023 done"
+  })
+}
+
+test "a required course goes to a choice only once it has expired" {
+  with_server(() => {
+    recent = listing("cs100", :courses(1), ["CS100"], years: 2)
+    (ann, _) = set_up_degree([quant, recent], passed: ["CS100"])
+    last_good_day = audit(ann, "?on=2025-12-15")
+    expect last_good_day.text_at("available.0.audit.progress_holds_until") == "2025-12-15"
+    expect lines(last_good_day) == [
+      `quant has [], lacks {"courses":1} of ["MATH100"]`,
+      `cs100 has [CS100], lacks {"courses":0} of []`,
+    ]
+
+    next_day = audit(ann, "?on=2025-12-16")
+    expect next_day.text_at("available.0.audit.requirements.1.expired.0.course") == "CS100"
+    expect lines(next_day) == [
+      `quant has [CS100], lacks {"courses":0} of []`,
+      `cs100 has [], lacks {"courses":1} of ["CS100"]`,
+    ]
+  })
+}
+
+test "a required course fills its own requirement under a new number" {
+  with_server(() => {
+    (ann, _) = set_up_degree([quant, cs100], passed: [])
+    expect equivalences.renumber("CS100", "CS110", "2024-08-01").status() == 201
+    expect completions.put(ann.id, "2024FA", "CS110").status() == 204
+    expect lines(audit(ann)) == [
+      `quant has [], lacks {"courses":1} of ["MATH100"]`,
+      `cs100 has [CS110], lacks {"courses":0} of []`,
+    ]
+  })
+}
+
+test "requirements that leave no choice are filled in the order listed" {
+  with_server(() => {
+    first = listing("first", :credits(3), ["CS100"])
+    second = listing("second", :courses(1), ["CS100"])
+    (ann, _) = set_up_degree([quant, first, second], passed: ["CS100"])
+    expect lines(audit(ann)) == [
+      `quant has [], lacks {"courses":1} of ["MATH100"]`,
+      `first has [CS100], lacks {"credits":0.00} of []`,
+      `second has [], lacks {"courses":1} of []`,
+    ]
+  })
+}
+
+test "a list in credits is a choice, even if it needs all of its courses" {
+  with_server(() => {
+    wide = listing("wide", :courses(1), ["CS100", "MATH100", "HUM100"])
+    pair = listing("pair", :credits(6), ["CS100", "HUM101"])
+    (ann, _) = set_up_degree([wide, pair], passed: ["CS100"])
+    expect lines(audit(ann)) == [
+      `wide has [CS100], lacks {"courses":0} of []`,
+      `pair has [], lacks {"credits":6.00} of ["HUM101"]`,
+    ]
   })
 }
