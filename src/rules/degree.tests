@@ -30,15 +30,33 @@ test "a waiver completes a requirement" {
 }
 
 // A plain model, written from README.md. Each course is one letter, and may be taken several times.
+// A need with no letters takes any course.
 data ModelNeed { letters: List<Str>, in_credits: Bool, amount: Int, years: Years? }
 data ModelCourse { letter: Str, credits: Int, year: Int }
+
+// The positions of the needs, in the order that they're filled.
+fn model_order(needs: [ModelNeed]) -> List<Int> {
+  var no_choice = List<Int>(), other_lists = List<Int>(), any_course = List<Int>()
+  for at, need in needs {
+    if need.letters.is_empty() {
+      any_course.push(at)
+    } else if need.letters.size == 1 or (not need.in_credits and need.amount >= need.letters.size) {
+      no_choice.push(at)
+    } else {
+      other_lists.push(at)
+    }
+  }
+
+  no_choice + other_lists + any_course
+}
 
 // The least that can remain of each requirement, earliest first, on March 1 of `year`.
 fn least_remaining(needs: [ModelNeed], courses: [ModelCourse], year: Int) -> List<Int> {
   first = courses.first() else return needs.map(need => need.amount)
   var best = least_remaining(needs, courses[1..], year)
   for at, need in needs {
-    if not need.letters.has(first.letter) or first.year + (need.years else 100) < year { continue }
+    is_accepted = need.letters.is_empty() or need.letters.has(first.letter)
+    if not is_accepted or first.year + (need.years else 100) < year { continue }
     var rest = copy needs
     rest[at].amount = max(need.amount - if need.in_credits { first.credits } else { 1 }, 0)
     found = least_remaining(rest, courses[1..].filter(other => other.letter != first.letter), year)
@@ -48,20 +66,22 @@ fn least_remaining(needs: [ModelNeed], courses: [ModelCourse], year: Int) -> Lis
   best
 }
 
-test "an audit leaves as little as any arrangement, and says when more will remain" (seed: u32) {
-  var rng = random.new(seed)
-  letters = ["A", "B", "C", "D", "E"]
-  needs = List.filled_by(3, _ => {
-    in_credits = rng.below(2) == 0
-    years = Years.of(rng.below(5))
-    amount = 1 + rng.below(if in_credits { 7 } else { 2 })
-    ModelNeed { letters: ["Z"] + letters.filter(_ => rng.below(3) > 0), in_credits, amount, years }
-  })
+const letters: List<Str> = ["A", "B", "C", "D", "E"]
 
-  courses = List.filled_by(rng.below(7), _ => {
-    ModelCourse { letter: letters[rng.below(5)], credits: rng.below(5), year: 2023 + rng.below(5) }
-  })
+// Half have a long list, and the others have up to two letters. Nobody takes Z.
+fn draw_need(edit rng: random.Rng) -> ModelNeed {
+  var listed: List<Str> = ["Z"] + letters.filter(_ => rng.below(3) > 0)
+  if rng.below(2) == 0 {
+    rng.shuffle(edit listed)
+    listed.truncate(rng.below(3))
+  }
 
+  in_credits = rng.below(2) == 0
+  amount = 1 + rng.below(if in_credits { 7 } else { 3 })
+  ModelNeed { letters: listed, in_credits, amount, years: Years.of(rng.below(5)) }
+}
+
+fn expect_as_model(needs: [ModelNeed], courses: [ModelCourse]) {
   requirements = needs.map(need => {
     amount: Amount = if need.in_credits {
       :credits(Credits(need.amount))
@@ -78,14 +98,33 @@ test "an audit leaves as little as any arrangement, and says when more will rema
   }
 
   result = audit(requirements, transcript(completions), today)
-  least = least_remaining(needs, courses, 2027)
+  order = model_order(needs)
+  in_order = order.map(at => needs[at])
+  least = least_remaining(in_order, courses, 2027)
   expect result.is_best_match and result.is_complete == (least.sum() == 0)
-  for at, line in result.requirements {
-    expect line.remaining.units() == least[at] * if needs[at].in_credits { 100 } else { 1 }
+  for turn, at in order {
+    expect result.requirements[at].remaining.units()
+      == least[turn] * if needs[at].in_credits { 100 } else { 1 }
   }
 
   last_year = [2027, 2028, 2029, 2030, 2031].first_where(
-    year => least_remaining(needs, courses, year + 1) != least
+    year => least_remaining(in_order, courses, year + 1) != least
   )
   expect result.progress_holds_until == last_year.map(year => day("{year}-03-01"))
+}
+
+test "an audit leaves as little as any arrangement, and says when more will remain" (seed: u32) {
+  var rng = random.new(seed)
+  for _ in 0..10 {
+    needs = List.filled_by(3, _ => draw_need(edit rng))
+    courses = List.filled_by(rng.below(7), _ => {
+      ModelCourse {
+        letter: letters[rng.below(5)],
+        credits: rng.below(5),
+        year: 2023 + rng.below(5),
+      }
+    })
+
+    expect_as_model(needs, courses)
+  }
 }

@@ -1,5 +1,9 @@
+import random
+import ./credit { Credits, Years }
 import ./days { day }
-import ./requirement { approved, completed, needing }
+import ./requirement { Amount, approved, completed, needing }
+
+const today = day("2027-03-01")
 
 pub fn transcript(
   take completions: List<Completion>,
@@ -9,7 +13,7 @@ pub fn transcript(
 }
 
 fn placed(requirements: [Requirement], student: Transcript) -> List<Int?> {
-  placement = place(requirements, student, day("2027-03-01"))
+  placement = place(requirements, student, today)
   student.completions.map(completion => placement.requirement_of.get(completion.id))
 }
 
@@ -39,4 +43,76 @@ test "the newest course goes where age matters" {
   ])
 
   expect placed(requirements, student) == [some(1), some(0), some(1)]
+}
+
+const codes: List<Str> = ["A", "B", "C", "D"]
+
+fn draw_code(edit rng: random.Rng) -> Str { codes[rng.below(codes.size)] }
+
+fn draw_program(edit rng: random.Rng) -> List<Requirement> {
+  List.filled_by(2 + rng.below(4), at => {
+    need: Amount = if rng.below(2) == 0 {
+      :credits(Credits(1 + rng.below(7)))
+    } else {
+      :courses(1 + rng.below(3))
+    }
+
+    listed = List.filled_by(rng.below(4), _ => draw_code(edit rng))
+    needing("r{at}", need, listed, Years.of(rng.below(5)))
+  })
+}
+
+// It has retakes, repeatable courses, equivalences, old credit and each kind of exception.
+fn draw_transcript(edit rng: random.Rng) -> Transcript {
+  completions = List.filled_by(rng.below(9), id => {
+    names = List.filled_by(if rng.below(6) == 0 { 2 } else { 1 }, _ => draw_code(edit rng))
+    completed(id, names, "{2023 + rng.below(5)}-03-01", Credits(rng.below(5)))
+  })
+
+  exceptions = List.filled_by(rng.below(3), _ => {
+    (requirement, course) = ("r{rng.below(5)}", Text(draw_code(edit rng)))
+    match rng.below(3) {
+      0 => approved(:waiver, requirement)
+      1 => approved(:substitution, requirement, course)
+      else => approved(:extension, requirement, course, day("2029-01-01"))
+    }
+  })
+
+  repeatable = Set.of(codes.filter(_ => rng.below(2) == 0).map(code => Text(code)))
+  Transcript { completions, exceptions, repeatable }
+}
+
+// Whether a student could meet it and leave out a course that it accepts, as README.md counts that.
+fn offers_a_choice(wanted: Requirement) -> Bool {
+  listed = wanted.courses else return true
+  match wanted.need {
+    :courses(count) => count < listed.size
+    :credits(_) => listed.size > 1
+  }
+}
+
+// The ids of the courses that fill a choice, though a requirement that leaves none lacks them.
+fn misspent(requirements: [Requirement], student: Transcript, placement: Placement) -> List<Int> {
+  var ids = List<Int>()
+  for position, wanted in requirements {
+    if offers_a_choice(wanted) or wanted.is_waived(student.exceptions) { continue }
+    fits = student.completions.filter_map(taken => wanted.fit(taken, student.exceptions))
+    remaining =
+      wanted.need.less(fits.filter(fit => placement.requirement_of.get(fit.id) == position))
+    for fit in fits {
+      holder = placement.requirement_of.get(fit.id) else continue
+      would_help = fit.counts_on(today) and remaining.less([fit]) != remaining
+      if would_help and offers_a_choice(requirements[holder]) { ids.push(fit.id) }
+    }
+  }
+
+  ids
+}
+
+test "no course fills a choice while a requirement that leaves none lacks it" (seed: u32) {
+  var rng = random.new(seed)
+  for _ in 0..20 {
+    (requirements, student) = (draw_program(edit rng), draw_transcript(edit rng))
+    expect misspent(requirements, student, place(requirements, student, today)) == []
+  }
 }
