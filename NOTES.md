@@ -16,6 +16,7 @@
 5. An audit never mixes catalogs: its requirements and its exceptions all belong to one.
 6. If my courses can be arranged to finish the degree, I'm not told that something remains. If the search has to stop early, the audit says so.
 7. Only I, my adviser and the registrar see my record. Only my adviser approves my exceptions, and only the registrar changes the rest.
+8. A course of mine never fills a requirement that offers a choice while one that leaves no choice, which it would help, goes short.
 
 ## Other rules
 - A term earns the catalog that's in force on the term's first day, from that day on.
@@ -27,6 +28,7 @@
 - An equivalence goes one way, and applies by the first day of the term in which the course was taken. A chain holds if each link covers that day. The course keeps its own credits.
 - A code always means one course, and is case-sensitive. A number that's reused for a different course needs a new code.
 - A course that's taken again, under any equivalent number, counts once unless it's repeatable. So do two courses that both count as one that the program lists.
+- Whether a requirement leaves a choice goes by its own need and list, whatever the student's exceptions and whether or not its courses are repeatable.
 - A course's credits aren't split, so a surplus in one requirement is lost.
 - An exception belongs to the program that the student had when it was approved, names a course by the code that it was taken under, and outlasts a change of adviser. A substitute still has to be recent enough.
 - The registrar may correct a catalog or a program at any time, and audits follow. A requirement that has an exception can't be removed.

@@ -42,7 +42,7 @@ data Stored is Row {
   max_age_years: Years?,
 }
 
-// A program's requirements in each of these catalogs, in the order that they're filled.
+// A program's requirements in each of these catalogs, in the order that they're shown.
 pub fn requirements_of(edit tx: Tx, program: Str, years: [Int]) -> List<Requirement> {
   rows = tx.all<Stored>("""
     select * from {access.requirements()} where program = {program} and catalog = any({years})
@@ -120,7 +120,7 @@ fn put_program(registrar: Registrar, edit tx: Tx, year: Year, program: Code, bod
   error.check(Set.of(codes).size == codes.size, "each requirement needs a code of its own")
   check_courses_exist(edit tx, body.requirements)
 
-  // Earlier requirements are filled first, so one that takes any course would starve the rest.
+  // Those that take any course are shown last.
   var rows = List<Stored>()
   for position, new in body.requirements.sorted_by(requirement => requirement.courses is none) {
     rows.push(Stored {

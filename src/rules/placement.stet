@@ -14,7 +14,7 @@ pub data Transcript {
 
 pub data Placement {
   requirement_of: Map<Int, Int>,  // From a completion's id to its requirement's position.
-  progress: List<Int>,
+  progress: List<Int>,            // In the order that the requirements are filled.
   is_best: Bool,
 }
 
@@ -45,10 +45,16 @@ pub fn place(requirements: [Requirement], transcript: Transcript, on: Day) -> Pl
 
 data Attempt { id: Int, gain: Int, counts_until: Day? }
 
-// `attempts[course][requirement]` has the attempts at that course which fit there.
-type Choices { needs: List<Int>, attempts: List<List<List<Attempt>>> }
+// Here the requirements are in the order that they're filled, and `positions` has where each is
+// listed. `attempts[course][requirement]` has the attempts at that course which fit there.
+type Choices { positions: List<Int>, needs: List<Int>, attempts: List<List<List<Attempt>>> }
 
-fn Choices.new(requirements: [Requirement], transcript: Transcript) -> Choices {
+fn Choices.new(as_listed: [Requirement], transcript: Transcript) -> Choices {
+  // Those with less choice go first, or another could take the only course that they can use.
+  var positions = List.filled_by(as_listed.size, position => position)
+  positions.sort_by(position => Int(as_listed[position].freedom()))
+  requirements = positions.map(position => as_listed[position])
+
   var listed = Set<Text>()
   for requirement in requirements {
     if requirement.courses is some(courses) { listed.add_all(courses) }
@@ -69,7 +75,7 @@ fn Choices.new(requirements: [Requirement], transcript: Transcript) -> Choices {
     })
   }))
 
-  Choices { needs, attempts }
+  Choices { positions, needs, attempts }
 }
 
 fn Choices.days_when_credit_is_lost(self, after: Day) -> List<Day> {
@@ -96,10 +102,10 @@ fn Choices.place_on(self, on: Day, edit budget: Budget) -> Placement {
 
   var requirement_of = Map<Int, Int>()
   for course, fill in found.fills {
-    position = fill else continue
-    attempt =
-      best_attempt(@attempts[course][position], on) else panic("a course is only put where it adds")
-    requirement_of[attempt.id] = position
+    requirement = fill else continue
+    attempts = @attempts[course][requirement]
+    attempt = best_attempt(attempts, on) else panic("a course is only put where it adds")
+    requirement_of[attempt.id] = @positions[requirement]
   }
 
   Placement { requirement_of, progress: problem.progress(found.fills), is_best: found.is_best }

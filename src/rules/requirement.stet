@@ -16,6 +16,16 @@ pub data Requirement {
   max_age_years: Years?,
 }
 
+// How much choice a requirement leaves, from least to most.
+pub type Freedom = no_choice | from_a_list | any_course
+
+// A longer list whose need is in credits is always a choice, even if it takes all of its courses.
+pub fn Requirement.freedom(self) -> Freedom {
+  listed = @courses else return :any_course
+  needs_them_all = @need is :courses(count) and count >= listed.size
+  if listed.size == 1 or needs_them_all { :no_choice } else { :from_a_list }
+}
+
 pub data Completion {
   id: Int,
   course: Text,
