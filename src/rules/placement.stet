@@ -19,9 +19,14 @@ pub data Placement {
 }
 
 // Of the placements that get furthest, this is one that lasts longest before its credit expires.
-pub fn place(requirements: [Requirement], transcript: Transcript, on: Day) -> Placement {
+pub fn place(
+  requirements: [Requirement],
+  transcript: Transcript,
+  on: Day,
+  steps: Int = search.steps_for_an_audit,
+) -> Placement {
   choices = Choices.new(requirements, transcript)
-  var budget = Budget(search.steps_for_an_audit)
+  var budget = Budget(steps)
   var best = choices.place_on(on, edit budget)
 
   // Progress can only fall as credit expires, so look by halves for the last of these days on which

@@ -45,6 +45,19 @@ test "the newest course goes where age matters" {
   expect placed(requirements, student) == [some(1), some(0), some(1)]
 }
 
+test "a search that stops early doesn't spend a required course to make progress last longer" {
+  requirements = [
+    needing("lessons", :credits(3), ["A"], years: 2),
+    needing("recital", :courses(1), ["A"], years: 2),
+    needing("free", :credits(3)),
+  ]
+
+  completions = [completed(1, ["A"], "2025-05-15", credits: 1), completed(2, ["A"], "2026-05-15")]
+  student = Transcript { ..transcript(completions), repeatable: Set.of([Text("A")]) }
+  placement = place(requirements, student, today, steps: 0)
+  expect not placement.is_best and misspent(requirements, student, placement) == []
+}
+
 const codes: List<Str> = ["A", "B", "C", "D"]
 
 fn draw_code(edit rng: random.Rng) -> Str { codes[rng.below(codes.size)] }
