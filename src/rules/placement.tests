@@ -62,14 +62,13 @@ const codes: List<Str> = ["A", "B", "C", "D"]
 
 fn draw_code(edit rng: random.Rng) -> Str { codes[rng.below(codes.size)] }
 
+fn draw_amount(edit rng: random.Rng) -> Amount {
+  if rng.below(2) == 0 { :credits(Credits(1 + rng.below(7))) } else { :courses(1 + rng.below(3)) }
+}
+
 fn draw_program(edit rng: random.Rng) -> List<Requirement> {
   List.filled_by(2 + rng.below(4), at => {
-    need: Amount = if rng.below(2) == 0 {
-      :credits(Credits(1 + rng.below(7)))
-    } else {
-      :courses(1 + rng.below(3))
-    }
-
+    need = draw_amount(edit rng)
     listed = List.filled_by(rng.below(4), _ => draw_code(edit rng))
     needing("r{at}", need, listed, Years.of(rng.below(5)))
   })
@@ -127,5 +126,26 @@ test "no course fills a choice while a requirement that leaves none lacks it" (s
   for _ in 0..20 {
     (requirements, student) = (draw_program(edit rng), draw_transcript(edit rng))
     expect misspent(requirements, student, place(requirements, student, today)) == []
+  }
+}
+
+// Swaps only miss the best use of required courses when those differ in credits. So here several
+// requirements want one repeatable course, which was taken for different credits in different
+// years.
+test "no required course fills a choice, wherever the search stops" (seed: u32) {
+  var rng = random.new(seed)
+  for _ in 0..100 {
+    var requirements = [needing("free", :credits(9))] + List.filled_by(2 + rng.below(2), at => {
+      needing("r{at}", draw_amount(edit rng), ["A"], years: 4)
+    })
+
+    rng.shuffle(edit requirements)
+    completions = List.filled_by(2 + rng.below(5), id => {
+      completed(id, ["A"], "{2023 + rng.below(5)}-03-01", Credits(1 + rng.below(4)))
+    })
+
+    student = Transcript { ..transcript(completions), repeatable: Set.of([Text("A")]) }
+    placement = place(requirements, student, today, steps: rng.below(50))
+    expect misspent(requirements, student, placement) == []
   }
 }
