@@ -16,7 +16,7 @@
 5. An audit never mixes catalogs: its requirements and its exceptions all belong to one.
 6. If my courses can be arranged to finish the degree, I'm not told that something remains. If the search has to stop early, the audit says so.
 7. Only I, my adviser and the registrar see my record. Only my adviser approves my exceptions, and only the registrar changes the rest.
-8. A course of mine never fills a requirement that offers a choice while one that leaves no choice, which it would help, goes short.
+8. A course of mine never fills a requirement that offers a choice while one that leaves no choice, which it would help, goes short. That holds even if the search stops early.
 
 ## Other rules
 - A term earns the catalog that's in force on the term's first day, from that day on.

@@ -1,6 +1,6 @@
 // Chooses which requirement each completed course fills, in one catalog's program.
 import ./days { Day }
-import ./matching { Problem }
+import ./matching { Fills, Problem }
 import ./repeats
 import ./requirement { Completion, Exception, Requirement }
 import ./search { Budget }
@@ -14,8 +14,11 @@ pub data Transcript {
 
 pub data Placement {
   requirement_of: Map<Int, Int>,  // From a completion's id to its requirement's position.
-  progress: List<Int>,            // In the order that the requirements are filled.
   is_best: Bool,
+
+  // These two number the requirements in the order that they're filled.
+  fills: Fills,
+  progress: List<Int>,
 }
 
 // Of the placements that get furthest, this is one that lasts longest before its credit expires.
@@ -36,7 +39,7 @@ pub fn place(
   while low < high {
     middle = (low + high) / 2
     later = choices.place_on(days[middle], edit budget)
-    if later.progress >= best.progress {
+    if later.progress >= best.progress and not choices.passes_over_a_course(later, on) {
       best = later
       low = middle + 1
     } else {
@@ -113,5 +116,27 @@ fn Choices.place_on(self, on: Day, edit budget: Budget) -> Placement {
     requirement_of[attempt.id] = @positions[requirement]
   }
 
-  Placement { requirement_of, progress: problem.progress(found.fills), is_best: found.is_best }
+  Placement {
+    requirement_of,
+    is_best: found.is_best,
+    fills: found.fills,
+    progress: problem.progress(found.fills),
+  }
+}
+
+// Whether a requirement goes short, though a course that would help it on this day is unused or
+// fills a later one. A later day's placement can do that with a course that has expired by then,
+// and yet get further than today's, if today's search stopped early.
+fn Choices.passes_over_a_course(self, placement: Placement, on: Day) -> Bool {
+  for requirement, need in @needs {
+    if placement.progress[requirement] == need { continue }
+    for course, fill in placement.fills {
+      if fill is some(holder) and holder <= requirement { continue }
+      if best_attempt(@attempts[course][requirement], on) is some(attempt) and attempt.gain > 0 {
+        return true
+      }
+    }
+  }
+
+  false
 }
