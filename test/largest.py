@@ -76,6 +76,29 @@ def set_up(rng):
     return student
 
 
+def add_major(rng):
+    """Adds a program whose second half leaves no choice. Returns those requirements' lists."""
+    codes = [f"C{number}" for number in range(COURSES)]
+    program = [requirement(rng, number, codes) for number in range(REQUIREMENTS)]
+    required = program[REQUIREMENTS // 2:]
+    for made in required:
+        made["courses"] = rng.sample(codes[:COMPLETIONS + 100], made["need"].get("courses", 1))
+    for year in YEARS:
+        call("PUT", f"/catalogs/{year}/programs/MAJOR", {"requirements": program})
+    return {made["code"]: set(made["courses"]) for made in required}
+
+
+def check_required(report, required):
+    """No course fills a choice while a requirement that leaves none lacks it."""
+    for option in report["available"]:
+        lines = option["audit"]["requirements"]
+        spent = {course["course"] for line in lines if line["code"] not in required for course in line["courses"]}
+        for line in lines:
+            if line["code"] in required and any(line["remaining"].values()):
+                expired = {course["course"] for course in line["expired"]}
+                assert not (required[line["code"]] - expired) & spent, line
+
+
 def check(report):
     assert [option["catalog"] for option in report["available"]] == list(YEARS)
     for option in report["available"]:
@@ -100,6 +123,13 @@ try:
     with ThreadPoolExecutor(3) as pool:
         again = pool.map(lambda _: call("GET", f"{student}/audit?on=2020-01-01"), range(3))
         assert all(other == report for other in again)
+
+    required = add_major(random.Random(2))
+    started = time.monotonic()
+    report = call("GET", f"{student}/audit?on=2020-01-01&program=MAJOR")
+    print(f"with required courses it took {time.monotonic() - started:.1f} s")
+    check(report)
+    check_required(report, required)
 finally:
     server.terminate()
     server.wait()
