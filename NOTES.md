@@ -1,12 +1,7 @@
 # Notes
 
 ## Open questions about the spec
-- **Does leave earn the catalogs that come out during it?** Here it doesn't. Leave keeps the catalogs that a student had, and only a term of enrollment earns one.
-- **Does leave stop the clock?** Here it doesn't. A catalog's time limit and a course's age run on during leave.
-- **What makes a catalog or credit expire?** The spec gives no periods. The registrar gives each catalog a last day, and may give a requirement a greatest age for its courses.
-- **Who approves leave?** Here the registrar records it, as part of enrollment. Advisers approve only exceptions to requirements, and can't bring back a lost catalog.
-- **Is there a total of credits for the degree?** Not as a requirement of its own, since every course would then fill two. The registrar states the balance as electives that take any course.
-- **Do grades matter?** The spec has none, so there are none. The registrar records a course only if the student earned its credit.
+- **Is a list of one course's old and new numbers a choice?** Here it is, since a list's different courses are its different codes, and equivalences are dated and may go one way. To have it filled first, the registrar lists one number, and the other still counts.
 
 ## Rules that must always hold
 1. I'm never audited under a catalog that I lost through an unapproved break, and approved leave never costs me one.
@@ -19,6 +14,12 @@
 8. A course of mine never fills a requirement that offers a choice while one that leaves no choice, which it would help, goes short. That holds even if the search stops early.
 
 ## Other rules
+- Leave keeps the catalogs that a student had, and doesn't earn those that come out during it. Only a term of enrollment earns one.
+- Leave stops no clock. A catalog's time limit and a course's age run on during it.
+- The registrar gives each catalog a last day, and may give a requirement a greatest age for its courses. No other period makes a catalog or credit expire.
+- The registrar records leave, as part of enrollment. Advisers approve only exceptions to requirements, and can't bring back a lost catalog.
+- A degree has no total of credits as a requirement of its own, since every course would then fill two. The registrar states the balance as electives that take any course.
+- There are no grades. The registrar records a course only if the student earned its credit.
 - A term earns the catalog that's in force on the term's first day, from that day on.
 - A required term with neither enrollment nor leave is a break from its first day. Recording either later mends it.
 - Only terms in the calendar can be missed. So the registrar has to keep it complete, and a catalog's last day is its time limit until the student's next open term has been entered.
