@@ -29,6 +29,7 @@
 - An equivalence goes one way, and applies by the first day of the term in which the course was taken. A chain holds if each link covers that day. The course keeps its own credits.
 - A code always means one course, and is case-sensitive. A number that's reused for a different course needs a new code.
 - A course that's taken again, under any equivalent number, counts once unless it's repeatable. So do two courses that both count as one that the program lists.
+- A course that stands for two different ones doesn't make those two the same. Either it counts or they do, whichever gets further. With more than four such completed courses, the search may stop early.
 - Whether a requirement leaves a choice goes by its own need and list, whatever the student's exceptions and whether or not its courses are repeatable.
 - A course's credits aren't split, so a surplus in one requirement is lost.
 - An exception belongs to the program that the student had when it was approved, names a course by the code that it was taken under, and outlasts a change of adviser. A substitute still has to be recent enough.

@@ -284,3 +284,17 @@ test "a list in credits is a choice, even if it needs all of its courses" {
     ]
   })
 }
+
+test "a course that stands for two others doesn't make those two count as one" {
+  with_server(() => {
+    both = listing("both", :courses(2), ["HUM100", "HUM101"])
+    (ann, _) = set_up_degree([both], passed: ["HUM100", "HUM101"])
+    for half in ["HUM100", "HUM101"] {
+      expect equivalences.renumber(half, "HUM102", "2024-08-01").status() == 201
+    }
+
+    expect summary(audit(ann)) == "2023 done"
+    expect completions.put(ann.id, "2024FA", "HUM102").status() == 204
+    expect lines(audit(ann)) == [`both has [HUM100,HUM101], lacks {"courses":0} of []`]
+  })
+}

@@ -58,6 +58,14 @@ test "a search that stops early doesn't spend a required course to make progress
   expect not placement.is_best and misspent(requirements, student, placement) == []
 }
 
+test "a record with too many groupings to try isn't said to be placed at its best" {
+  (count, is_best) = each((4, true), (5, false))
+  names = repeats.merged_courses(count)
+  student = transcript(List.filled_by(names.size, id => completed(id, names[id])))
+  placement = place([needing("free", :courses(100))], student, today)
+  expect placement.is_best == is_best and placement.requirement_of.size == 2 * count
+}
+
 const codes: List<Str> = ["A", "B", "C", "D"]
 
 fn draw_code(edit rng: random.Rng) -> Str { codes[rng.below(codes.size)] }

@@ -16,6 +16,10 @@ pub data Requirement {
   max_age_years: Years?,
 }
 
+pub fn Requirement.lists(self, course: Str) -> Bool {
+  @courses is some(listed) and listed.has(course)
+}
+
 // How much choice a requirement leaves, from least to most.
 pub type Freedom = no_choice | from_a_list | any_course
 
