@@ -31,8 +31,36 @@ test "a waiver completes a requirement" {
 
 // A plain model, written from README.md. Each course is one letter, and may be taken several times.
 // A need with no letters takes any course.
-data ModelNeed { letters: List<Str>, in_credits: Bool, amount: Int, years: Years? }
-data ModelCourse { letter: Str, credits: Int, year: Int }
+data ModelNeed {
+  letters: List<Str>,
+  in_credits: Bool,
+  amount: Int,
+  years: Years?,
+  is_waived: Bool = false,
+  substitute: Str? = none,
+  extension: (Str, Int)? = none,  // A letter, and the year until which it counts.
+}
+
+data ModelCourse { letter: Str, credits: Int, year: Int, equivalents: List<Str> = [] }
+
+fn ModelCourse.counts_as(self, letter: Str) -> Bool {
+  letter == @letter or @equivalents.has(letter)
+}
+
+fn ModelNeed.accepts(self, course: ModelCourse, year: Int) -> Bool {
+  is_listed = @letters.is_empty() or @letters.any(letter => course.counts_as(letter))
+  is_recent = year <= course.year + (@years else 100)
+  is_extended = @extension is some((letter, until)) and letter == course.letter and year <= until
+  (is_listed or @substitute == course.letter) and (is_recent or is_extended)
+}
+
+// Whether only one of the two may count, as NOTES.md has it.
+fn is_retake(one: ModelCourse, other: ModelCourse, needs: [ModelNeed], repeatable: [Str]) -> Bool {
+  candidates: List<Str> = [one.letter, other.letter] + needs.flat_map(need => copy need.letters)
+  candidates.any(letter => {
+    one.counts_as(letter) and other.counts_as(letter) and not repeatable.has(letter)
+  })
+}
 
 // The positions of the needs, in the order that they're filled.
 fn model_order(needs: [ModelNeed]) -> List<Int> {
@@ -51,15 +79,21 @@ fn model_order(needs: [ModelNeed]) -> List<Int> {
 }
 
 // The least that can remain of each requirement, earliest first, on March 1 of `year`.
-fn least_remaining(needs: [ModelNeed], courses: [ModelCourse], year: Int) -> List<Int> {
-  first = courses.first() else return needs.map(need => need.amount)
-  var best = least_remaining(needs, courses[1..], year)
+fn least_remaining(
+  needs: [ModelNeed],
+  courses: [ModelCourse],
+  repeatable: [Str],
+  year: Int,
+) -> List<Int> {
+  first =
+    courses.first() else return needs.map(need => if need.is_waived { 0 } else { need.amount })
+  others = courses[1..].filter(other => not is_retake(first, other, needs, repeatable))
+  var best = least_remaining(needs, courses[1..], repeatable, year)
   for at, need in needs {
-    is_accepted = need.letters.is_empty() or need.letters.has(first.letter)
-    if not is_accepted or first.year + (need.years else 100) < year { continue }
+    if not need.accepts(first, year) { continue }
     var rest = copy needs
     rest[at].amount = max(need.amount - if need.in_credits { first.credits } else { 1 }, 0)
-    found = least_remaining(rest, courses[1..].filter(other => other.letter != first.letter), year)
+    found = least_remaining(rest, others, repeatable, year)
     if found < best { best = found }
   }
 
@@ -81,26 +115,46 @@ fn draw_need(edit rng: random.Rng) -> ModelNeed {
   ModelNeed { letters: listed, in_credits, amount, years: Years.of(rng.below(5)) }
 }
 
-fn expect_as_model(needs: [ModelNeed], courses: [ModelCourse]) {
-  requirements = needs.map(need => {
+fn draw_course(edit rng: random.Rng) -> ModelCourse {
+  ModelCourse { letter: letters[rng.below(5)], credits: rng.below(5), year: 2023 + rng.below(5) }
+}
+
+fn real_audit(needs: [ModelNeed], courses: [ModelCourse], repeatable: [Str]) -> Audit {
+  var requirements = List<Requirement>(), student = transcript([])
+  for at, need in needs {
+    code = "r{at}"
     amount: Amount = if need.in_credits {
       :credits(Credits(need.amount))
     } else {
       :courses(need.amount)
     }
 
-    needing("r", amount, need.letters, need.years)
-  })
+    requirements.push(needing(code, amount, need.letters, need.years))
+    if need.is_waived { student.exceptions.push(approved(:waiver, code)) }
+    if need.substitute is some(letter) {
+      student.exceptions.push(approved(:substitution, code, Text(letter)))
+    }
 
-  var completions = List<Completion>()
-  for id, course in courses {
-    completions.push(completed(id, [course.letter], "{course.year}-03-01", Credits(course.credits)))
+    if need.extension is some((letter, until)) {
+      student.exceptions.push(approved(:extension, code, Text(letter), day("{until}-03-01")))
+    }
   }
 
-  result = audit(requirements, transcript(completions), today)
+  student.repeatable.extend(repeatable.map(letter => Text(letter)))
+  student.completions = List.filled_by(courses.size, id => {
+    course = courses[id]
+    names: List<Str> = [course.letter] + course.equivalents
+    completed(id, names, "{course.year}-03-01", Credits(course.credits))
+  })
+
+  audit(requirements, student, today)
+}
+
+fn expect_as_model(needs: [ModelNeed], courses: [ModelCourse], repeatable: [Str] = []) {
+  result = real_audit(needs, courses, repeatable)
   order = model_order(needs)
   in_order = order.map(at => needs[at])
-  least = least_remaining(in_order, courses, 2027)
+  least = least_remaining(in_order, courses, repeatable, 2027)
   expect result.is_best_match and result.is_complete == (least.sum() == 0)
   for turn, at in order {
     expect result.requirements[at].remaining.units()
@@ -108,7 +162,7 @@ fn expect_as_model(needs: [ModelNeed], courses: [ModelCourse]) {
   }
 
   last_year = [2027, 2028, 2029, 2030, 2031].first_where(
-    year => least_remaining(in_order, courses, year + 1) != least
+    year => least_remaining(in_order, courses, repeatable, year + 1) != least
   )
   expect result.progress_holds_until == last_year.map(year => day("{year}-03-01"))
 }
@@ -117,14 +171,27 @@ test "an audit leaves as little as any arrangement, and says when more will rema
   var rng = random.new(seed)
   for _ in 0..10 {
     needs = List.filled_by(3, _ => draw_need(edit rng))
-    courses = List.filled_by(rng.below(7), _ => {
-      ModelCourse {
-        letter: letters[rng.below(5)],
-        credits: rng.below(5),
-        year: 2023 + rng.below(5),
+    expect_as_model(needs, List.filled_by(rng.below(7), _ => draw_course(edit rng)))
+  }
+}
+
+test "so it does with equivalences, exceptions and repeatable courses" (seed: u32) {
+  var rng = random.new(seed)
+  for _ in 0..10 {
+    var needs = List.filled_by(3, _ => draw_need(edit rng))
+    for edit need in needs {
+      need.is_waived = rng.below(8) == 0
+      if rng.below(3) == 0 { need.substitute = letters[rng.below(5)] }
+      if rng.below(3) == 0 {
+        need.extension = (letters[rng.below(5)], 2026 + rng.below(6))
       }
+    }
+
+    // Equivalences are dated, so two attempts under one letter may count as different courses.
+    courses = List.filled_by(rng.below(7), _ => {
+      ModelCourse { ..draw_course(edit rng), equivalents: letters.filter(_ => rng.below(6) == 0) }
     })
 
-    expect_as_model(needs, courses)
+    expect_as_model(needs, courses, repeatable: letters.filter(_ => rng.below(4) == 0))
   }
 }
