@@ -68,6 +68,7 @@ pub spec fn share_no_course(lines: [Line]) -> Bool {
 
 pub fn audit(requirements: [Requirement], student: Transcript, on: Day) -> Audit {
   claim share_no_course(result.requirements)
+  claim every line in result.requirements { line.courses.all_distinct(fit => fit.id) }
   claim result.requirements.size == requirements.size
   claim every at, line in result.requirements { is_fair(line, requirements[at], student, on) }
   claim result.is_complete == every line in result.requirements { line.remaining.units() == 0 }
@@ -103,9 +104,10 @@ fn line_for(
   on: Day,
 ) -> Line {
   claim is_fair(result, wanted, student, on)
+  claim result.courses.all_distinct(fit => fit.id)
   claim every fit in result.courses { requirement_of.get(fit.id) == some(position) }
 
-  fits = student.completions.filter_map(taken => wanted.fit(taken, student.exceptions))
+  fits = fits_of(wanted, student)
   courses = fits.filter(fit => fit.counts_on(on) and requirement_of.get(fit.id) == some(position))
   is_waived = wanted.is_waived(student.exceptions)
   remaining = if is_waived { wanted.need.zero() } else { wanted.need.less(courses) }
@@ -120,6 +122,12 @@ fn line_for(
     expired: fits.filter(fit => not fit.counts_on(on)),
     options: if remaining.units() == 0 { some([]) } else { left_to_take(wanted, student, on) },
   }
+}
+
+fn fits_of(wanted: Requirement, student: Transcript) -> List<Fit> {
+  claim result.all_distinct(fit => fit.id)
+
+  student.completions.filter_map(taken => wanted.fit(taken, student.exceptions))
 }
 
 // Taking a course again only helps if it's repeatable, or has expired here.

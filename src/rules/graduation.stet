@@ -49,6 +49,7 @@ spec fn is_under(option: Available, catalog: Catalog, records: Records, on: Day)
     and on <= option.usable_until
     and has_exact_last_day
     and degree.share_no_course(lines)
+    and lines.all(line => line.courses.all_distinct(fit => fit.id))
     and option.audit.is_complete == lines.all(line => line.remaining.units() == 0)
     and lines.size == own.size
     and every at, line in lines { degree.is_fair(line, own[at], records.student, on) }

@@ -5,12 +5,14 @@ import ./repeats { Groupings }
 import ./requirement { Completion, Exception, Requirement }
 import ./search { Budget, Matching }
 
+// An id is the table's key, so only a mistake in loading the rows could give one twice.
+pub type Completions = List<Completion>
+  where every j in 0..it.size {
+    every i in 0..j { it[i].id != it[j].id }
+  }
+
 // All that an audit needs to know of a student's courses.
-pub data Transcript {
-  completions: List<Completion>,
-  exceptions: List<Exception>,
-  repeatable: Set<Text>,
-}
+pub data Transcript { completions: Completions, exceptions: List<Exception>, repeatable: Set<Text> }
 
 pub data Placement {
   requirement_of: Map<Int, Int>,  // From a completion's id to its requirement's position.
