@@ -1,6 +1,7 @@
 // What a course is worth, and when it gets too old to count.
 import json { Json }
 import sql { Row }
+import time { Date }
 import ./days { Day }
 
 pub type Credits = Decimal(2)
@@ -28,8 +29,24 @@ pub fn credits_in_term(history: [CreditChange], term_starts_on: Day) -> Credits?
 
 pub type Years = Int where 1 <= it <= 100
 
+// For claims. The number of the same date that many years later, where February 29 may become the
+// 28th. Dates stop at the year 9999, which is far beyond any that's accepted.
+pub spec fn anniversary(day: Day, years: Years) -> Int {
+  opaque
+
+  date = time.date_of_epoch_day(Int(day))
+  year = min(date.year + years, 9999)
+  time.epoch_day(Date {
+    year,
+    month: date.month,
+    day: min(date.day, time.month_length(year, date.month)),
+  })
+}
+
 // The last day on which a course counts toward a requirement that limits its age.
 pub fn last_day_of_credit(term_ends_on: Day, max_age: Years) -> Day {
+  claim Int(result) == anniversary(term_ends_on, max_age)
+
   Day.of_date(
     term_ends_on.date().plus_months(12 * max_age) else panic("a day is before the year 3000")
   )

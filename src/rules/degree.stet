@@ -4,7 +4,7 @@ import json { Json }
 import ./credit { Credits }
 import ./days { Day }
 import ./placement { Transcript }
-import ./requirement { Amount, Fit, Requirement }
+import ./requirement { Amount, Completion, Fit, Requirement }
 
 // How one requirement stands.
 pub data Line is Json {
@@ -29,12 +29,11 @@ pub data Audit is Json {
 }
 
 // For claims. The line counts only courses of the student's that may count for the requirement on
-// that day, at the transcript's credits, and what remains is the need less those.
+// that day, each once and as it's recorded. What remains is the requirement's need less those.
 pub spec fn is_fair(line: Line, wanted: Requirement, student: Transcript, on: Day) -> Bool {
   has_only_what_counts = every fit in line.courses {
     any taken in student.completions {
-      taken.id == fit.id
-        and taken.credits == fit.credits
+      requirement.shows(fit, taken, wanted, student.exceptions)
         and requirement.may_count(taken, wanted, student.exceptions, on)
     }
   }
@@ -51,8 +50,49 @@ pub spec fn is_fair(line: Line, wanted: Requirement, student: Transcript, on: Da
   }
 
   line.code == wanted.code
+    and line.title == wanted.title
+    and line.need == wanted.need
+    and line.is_waived == is_waived
     and has_only_what_counts
+    and line.courses.all_distinct(fit => fit.id)
+    and (line.remaining is :courses(_)) == (wanted.need is :courses(_))
     and line.remaining.units() == if is_waived { 0 } else { max(short, 0) }
+}
+
+// For claims. The line shows as expired just the courses that it would take, but for their age.
+spec fn shows_expired(line: Line, wanted: Requirement, student: Transcript, on: Day) -> Bool {
+  has_only_those = every fit in line.expired {
+    any taken in student.completions {
+      requirement.shows(fit, taken, wanted, student.exceptions)
+        and has_expired(taken, wanted, student, on)
+    }
+  }
+
+  has_only_those and every taken in student.completions {
+    if has_expired(taken, wanted, student, on) {
+      any fit in line.expired { fit.id == taken.id }
+    }
+  }
+}
+
+spec fn has_expired(taken: Completion, wanted: Requirement, student: Transcript, on: Day) -> Bool {
+  requirement.belongs(taken, wanted, student.exceptions)
+    and not requirement.may_count(taken, wanted, student.exceptions, on)
+}
+
+// For claims. `progress_holds_until` is the first of the last days of the courses that are counted.
+spec fn holds_until_first_expiry(audit: Audit) -> Bool {
+  until = audit.progress_holds_until
+  none_ends_sooner = every line in audit.requirements {
+    every fit in line.courses {
+      if fit.counts_until is some(last_day) { until is some(day) and day <= last_day }
+    }
+  }
+
+  none_ends_sooner
+    and (until is none or any line in audit.requirements {
+      any fit in line.courses { fit.counts_until == until }
+    })
 }
 
 // For claims. No completed course is in two lines.
@@ -66,12 +106,35 @@ pub spec fn share_no_course(lines: [Line]) -> Bool {
   }
 }
 
+// For claims. The audit has these requirements, all of them and no others. It's complete just when
+// nothing remains of any.
+pub spec fn is_sound(
+  audit: Audit,
+  requirements: [Requirement],
+  student: Transcript,
+  on: Day,
+) -> Bool {
+  opaque
+
+  lines = audit.requirements
+  lines.size == requirements.size
+    and (every at, line in lines { is_fair(line, requirements[at], student, on) })
+    and (every at, line in lines { shows_expired(line, requirements[at], student, on) })
+    and share_no_course(lines)
+    and audit.is_complete == (every line in lines { line.remaining.units() == 0 })
+    and holds_until_first_expiry(audit)
+}
+
 pub fn audit(requirements: [Requirement], student: Transcript, on: Day) -> Audit {
   claim share_no_course(result.requirements)
-  claim every line in result.requirements { line.courses.all_distinct(fit => fit.id) }
   claim result.requirements.size == requirements.size
   claim every at, line in result.requirements { is_fair(line, requirements[at], student, on) }
+  claim every at, line in result.requirements { shows_expired(line, requirements[at], student, on) }
   claim result.is_complete == every line in result.requirements { line.remaining.units() == 0 }
+  claim holds_until_first_expiry(result)
+
+  // That's all of the above, under one name for callers' claims.
+  claim is_sound(result, requirements, student, on)
 
   placed = placement.place(requirements, student, on)
   var lines = List<Line>()
@@ -104,7 +167,7 @@ fn line_for(
   on: Day,
 ) -> Line {
   claim is_fair(result, wanted, student, on)
-  claim result.courses.all_distinct(fit => fit.id)
+  claim shows_expired(result, wanted, student, on)
   claim every fit in result.courses { requirement_of.get(fit.id) == some(position) }
 
   fits = fits_of(wanted, student)

@@ -34,11 +34,11 @@ pub data Unavailable is Json {
 pub data Options { available: List<Available>, unavailable: List<Unavailable> }
 
 // For claims. The student may use the catalog on each day until the one shown, and not on the next,
-// and the audit has that catalog's requirements, all of them and no others. It's complete just
-// when nothing remains of any.
+// and the audit has that catalog's requirements, all of them and no others.
 spec fn is_under(option: Available, catalog: Catalog, records: Records, on: Day) -> Bool {
+  opaque
+
   own = records.requirements.filter(requirement => requirement.catalog == catalog.year)
-  lines = option.audit.requirements
   has_exact_last_day = every day: Day {
     if on <= day <= option.usable_until + 1 {
       rights.may_use(catalog, records.terms, day) == (day <= option.usable_until)
@@ -48,11 +48,11 @@ spec fn is_under(option: Available, catalog: Catalog, records: Records, on: Day)
   option.catalog == catalog.year
     and on <= option.usable_until
     and has_exact_last_day
-    and degree.share_no_course(lines)
-    and lines.all(line => line.courses.all_distinct(fit => fit.id))
-    and option.audit.is_complete == lines.all(line => line.remaining.units() == 0)
-    and lines.size == own.size
-    and every at, line in lines { degree.is_fair(line, own[at], records.student, on) }
+    and degree.is_sound(option.audit, own, records.student, on)
+}
+
+spec fn has_program(catalog: Catalog, records: Records) -> Bool {
+  any requirement in records.requirements { requirement.catalog == catalog.year }
 }
 
 pub fn options(records: Records, on: Day) -> Options {
@@ -62,40 +62,54 @@ pub fn options(records: Records, on: Day) -> Options {
 
   // No catalog that the student may use is left out, if it has their program.
   claim every catalog in records.catalogs {
-    has_program = any requirement in records.requirements { requirement.catalog == catalog.year }
-    if has_program and rights.may_use(catalog, records.terms, on) {
+    if has_program(catalog, records) and rights.may_use(catalog, records.terms, on) {
       any option in result.available { option.catalog == catalog.year }
     }
   }
 
-  var available = List<Available>(), unavailable = List<Unavailable>()
-  for catalog in records.catalogs {
-    right = rights.right_to(catalog, records.terms, on) else continue
-    own = records.requirements.filter(requirement => requirement.catalog == catalog.year)
-    if right.last_day < on {
-      unavailable.push(Unavailable {
-        catalog: catalog.year,
-        reason: if right.missed_term is none { :time_limit } else { :break_in_enrollment },
-        usable_until: right.last_day,
-        missed_term: right.missed_term,
-      })
-    } else if own.is_empty() {
-      unavailable.push(Unavailable {
-        catalog: catalog.year,
-        reason: :program_not_offered,
-        usable_until: none,
-        missed_term: none,
-      })
-    } else {
-      available.push(Available {
-        catalog: catalog.year,
-        usable_until: right.last_day,
-        missed_term: right.missed_term,
-        time_limit: catalog.usable_until,
-        audit: degree.audit(own, records.student, on),
-      })
+  Options {
+    available: records.catalogs.filter_map(catalog => if_available(catalog, records, on)),
+    unavailable: records.catalogs.filter_map(catalog => if_unavailable(catalog, records, on)),
+  }
+}
+
+fn if_available(catalog: Catalog, records: Records, on: Day) -> Available? {
+  claim if result is some(option) {
+    option.catalog == catalog.year and is_under(option, catalog, records, on)
+  }
+
+  claim (result is not none)
+    == (has_program(catalog, records) and rights.may_use(catalog, records.terms, on))
+
+  right = try rights.right_to(catalog, records.terms, on)
+  own = records.requirements.filter(requirement => requirement.catalog == catalog.year)
+  if right.last_day < on or own.is_empty() { return none }
+
+  Available {
+    catalog: catalog.year,
+    usable_until: right.last_day,
+    missed_term: right.missed_term,
+    time_limit: catalog.usable_until,
+    audit: degree.audit(own, records.student, on),
+  }
+}
+
+fn if_unavailable(catalog: Catalog, records: Records, on: Day) -> Unavailable? {
+  right = try rights.right_to(catalog, records.terms, on)
+  if right.last_day < on {
+    return Unavailable {
+      catalog: catalog.year,
+      reason: if right.missed_term is none { :time_limit } else { :break_in_enrollment },
+      usable_until: right.last_day,
+      missed_term: right.missed_term,
     }
   }
 
-  Options { available, unavailable }
+  if records.requirements.any(requirement => requirement.catalog == catalog.year) { return none }
+  Unavailable {
+    catalog: catalog.year,
+    reason: :program_not_offered,
+    usable_until: none,
+    missed_term: none,
+  }
 }

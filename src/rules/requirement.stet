@@ -72,6 +72,19 @@ pub data Fit is Json {
 
 pub fn Fit.counts_on(self, on: Day) -> Bool { on <= (@counts_until else on) }
 
+// For claims. Whether the requirement takes this course, however old it is.
+pub spec fn belongs(taken: Completion, requirement: Requirement, exceptions: [Exception]) -> Bool {
+  is_listed(taken, requirement)
+    or any exception in exceptions { grants(exception, :substitution, taken, requirement) }
+}
+
+spec fn is_listed(taken: Completion, requirement: Requirement) -> Bool {
+  match requirement.courses {
+    none => true
+    some(listed) => any name in taken.names { listed.has(name) }
+  }
+}
+
 // The rule, for claims: whether this course may count for the requirement on that day.
 pub spec fn may_count(
   taken: Completion,
@@ -79,18 +92,9 @@ pub spec fn may_count(
   exceptions: [Exception],
   on: Day,
 ) -> Bool {
-  is_listed = match requirement.courses {
-    none => true
-    some(listed) => any name in taken.names { listed.has(name) }
-  }
-
-  is_substitute = any exception in exceptions {
-    grants(exception, :substitution, taken, requirement)
-  }
-
   is_recent = match requirement.max_age_years {
     none => true
-    some(years) => on <= credit.last_day_of_credit(taken.term_ends_on, years)
+    some(years) => Int(on) <= credit.anniversary(taken.term_ends_on, years)
   }
 
   is_extended = any exception in exceptions {
@@ -99,7 +103,7 @@ pub spec fn may_count(
       and on <= until
   }
 
-  (is_listed or is_substitute) and (is_recent or is_extended)
+  belongs(taken, requirement, exceptions) and (is_recent or is_extended)
 }
 
 spec fn grants(
@@ -114,13 +118,34 @@ spec fn grants(
     and exception.course == some(taken.course)
 }
 
+// For claims. The fit shows this completion as it's recorded, and its last day is exact.
+pub spec fn shows(
+  fit: Fit,
+  taken: Completion,
+  requirement: Requirement,
+  exceptions: [Exception],
+) -> Bool {
+  has_exact_last_day = every day: Day {
+    may_count(taken, requirement, exceptions, day) == (day <= (fit.counts_until else day))
+  }
+
+  fit.id == taken.id
+    and fit.course == taken.course
+    and fit.term == taken.term
+    and fit.credits == taken.credits
+    and fit.is_substitute == not is_listed(taken, requirement)
+    and (fit.counts_until is none) == (requirement.max_age_years is none)
+    and has_exact_last_day
+}
+
 // Returns none if the course doesn't belong here. One that has expired still gets a Fit.
 pub fn Requirement.fit(self, taken: Completion, exceptions: [Exception]) -> Fit? {
   claim every on: Day {
     (result is some(fit) and fit.counts_on(on)) == may_count(taken, self, exceptions, on)
   }
 
-  claim if result is some(fit) { fit.id == taken.id and fit.credits == taken.credits }
+  claim (result is not none) == belongs(taken, self, exceptions)
+  claim if result is some(fit) { shows(fit, taken, self, exceptions) }
 
   granted =
     exceptions.filter(exception => exception.is_for(self) and exception.course == taken.course)
