@@ -48,7 +48,28 @@ spec fn is_under(option: Available, catalog: Catalog, records: Records, on: Day)
   option.catalog == catalog.year
     and on <= option.usable_until
     and has_exact_last_day
+    and option.time_limit == catalog.usable_until
+    and rights.right_ends(catalog, records.terms, on, option.usable_until, option.missed_term)
     and degree.is_sound(option.audit, own, records.student, on)
+}
+
+// For claims. The student earned the catalog, and the reason why they can't use it is the true one.
+spec fn explains(lost: Unavailable, catalog: Catalog, records: Records, on: Day) -> Bool {
+  opaque
+
+  may_use = rights.may_use(catalog, records.terms, on)
+  has_ended = lost.usable_until is some(last_day)
+    and last_day < on
+    and rights.right_ends(catalog, records.terms, on, last_day, lost.missed_term)
+
+  lost.catalog == catalog.year and match lost.reason {
+    :break_in_enrollment => not may_use and has_ended and lost.missed_term is not none
+    :time_limit => not may_use and has_ended and lost.missed_term is none
+    :program_not_offered => may_use
+      and not has_program(catalog, records)
+      and lost.usable_until is none
+      and lost.missed_term is none
+  }
 }
 
 spec fn has_program(catalog: Catalog, records: Records) -> Bool {
@@ -64,6 +85,18 @@ pub fn options(records: Records, on: Day) -> Options {
   claim every catalog in records.catalogs {
     if has_program(catalog, records) and rights.may_use(catalog, records.terms, on) {
       any option in result.available { option.catalog == catalog.year }
+    }
+  }
+
+  claim every lost in result.unavailable {
+    any catalog in records.catalogs { explains(lost, catalog, records, on) }
+  }
+
+  // No catalog that the student earned goes without a word.
+  claim every catalog in records.catalogs {
+    if rights.has_earned(catalog, records.terms, on) {
+      (any option in result.available { option.catalog == catalog.year })
+        or any lost in result.unavailable { lost.catalog == catalog.year }
     }
   }
 
@@ -95,6 +128,14 @@ fn if_available(catalog: Catalog, records: Records, on: Day) -> Available? {
 }
 
 fn if_unavailable(catalog: Catalog, records: Records, on: Day) -> Unavailable? {
+  claim if result is some(lost) {
+    lost.catalog == catalog.year and explains(lost, catalog, records, on)
+  }
+
+  claim (result is none)
+    == (not rights.has_earned(catalog, records.terms, on)
+      or (has_program(catalog, records) and rights.may_use(catalog, records.terms, on)))
+
   right = try rights.right_to(catalog, records.terms, on)
   if right.last_day < on {
     return Unavailable {

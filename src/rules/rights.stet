@@ -36,6 +36,55 @@ pub spec fn may_use(catalog: Catalog, terms: [Term], on: Day) -> Bool {
   }
 }
 
+// For claims. The student had been enrolled under the catalog by that day.
+pub spec fn has_earned(catalog: Catalog, terms: [Term], on: Day) -> Bool {
+  any attended in terms { earned_in(attended, catalog, on) }
+}
+
+spec fn earned_in(attended: Term, catalog: Catalog, on: Day) -> Bool {
+  attended.status == some(Enrollment.enrolled)
+    and catalog.starts_on <= attended.starts_on <= catalog.ends_on
+    and attended.starts_on <= on
+}
+
+// For claims. Counting from the latest term that earned the catalog, the student's right runs to
+// the eve of the first required term that they missed, which is the one named. If there's none
+// within the time limit, it runs to that.
+pub spec fn right_ends(
+  catalog: Catalog,
+  terms: [Term],
+  on: Day,
+  last_day: Day,
+  missed_term: Text?,
+) -> Bool {
+  opaque
+
+  any latest in terms {
+    is_latest = every other in terms {
+      if earned_in(other, catalog, on) { other.starts_on <= latest.starts_on }
+    }
+
+    is_unbroken = every term in terms {
+      if term.is_required and latest.starts_on <= term.starts_on <= last_day {
+        term.status is not none
+      }
+    }
+
+    has_cause = match missed_term {
+      none => last_day == catalog.usable_until
+      some(code) => any missed in terms {
+        missed.code == code
+          and missed.is_required
+          and missed.status is none
+          and Int(missed.starts_on) == Int(last_day) + 1
+          and latest.starts_on <= missed.starts_on <= catalog.usable_until
+      }
+    }
+
+    earned_in(latest, catalog, on) and is_latest and is_unbroken and has_cause
+  }
+}
+
 fn Term.earns(self, catalog: Catalog) -> Bool {
   @status is some(:enrolled) and catalog.starts_on <= @starts_on <= catalog.ends_on
 }
@@ -45,6 +94,11 @@ fn Term.is_break(self) -> Bool { @is_required and @status is none }
 // Returns none if the student hadn't earned the catalog by `today`. Terms may be in any order.
 pub fn right_to(catalog: Catalog, terms: [Term], today: Day) -> Right? {
   claim (result is some(right) and today <= right.last_day) == may_use(catalog, terms, today)
+
+  claim (result is not none) == has_earned(catalog, terms, today)
+  claim if result is some(right) {
+    right_ends(catalog, terms, today, right.last_day, right.missed_term)
+  }
 
   // The last day is exact.
   claim if result is some(right) and today <= right.last_day {
