@@ -4,6 +4,7 @@ import json { Json }
 import ./credit { Credits }
 import ./days { Day }
 import ./placement { Transcript }
+import ./repeats
 import ./requirement { Amount, Completion, Fit, Requirement }
 
 // How one requirement stands.
@@ -106,6 +107,43 @@ pub spec fn share_no_course(lines: [Line]) -> Bool {
   }
 }
 
+spec fn is_counted(lines: [Line], id: Int) -> Bool {
+  any line in lines {
+    any fit in line.courses { fit.id == id }
+  }
+}
+
+// For claims. Of two attempts at one course, at most one is counted, in any line.
+pub spec fn counts_no_retake(
+  lines: [Line],
+  requirements: [Requirement],
+  student: Transcript,
+) -> Bool {
+  every one in student.completions {
+    every other in student.completions {
+      if one.id != other.id and is_counted(lines, one.id) and is_counted(lines, other.id) {
+        not repeats.are_one_course(one, other, requirements, student.repeatable)
+      }
+    }
+  }
+}
+
+// For claims. Each completed course is either counted or shown as unused, as it's recorded.
+spec fn shows_unused(audit: Audit, student: Transcript) -> Bool {
+  is_as_recorded = every unused in audit.unused {
+    any taken in student.completions {
+      unused.id == taken.id
+        and unused.course == taken.course
+        and unused.term == taken.term
+        and unused.credits == taken.credits
+    }
+  }
+
+  is_as_recorded and every taken in student.completions {
+    is_counted(audit.requirements, taken.id) != any unused in audit.unused { unused.id == taken.id }
+  }
+}
+
 // For claims. The audit has these requirements, all of them and no others. It's complete just when
 // nothing remains of any.
 pub spec fn is_sound(
@@ -123,6 +161,8 @@ pub spec fn is_sound(
     and share_no_course(lines)
     and audit.is_complete == (every line in lines { line.remaining.units() == 0 })
     and holds_until_first_expiry(audit)
+    and counts_no_retake(lines, requirements, student)
+    and shows_unused(audit, student)
 }
 
 pub fn audit(requirements: [Requirement], student: Transcript, on: Day) -> Audit {
@@ -132,6 +172,8 @@ pub fn audit(requirements: [Requirement], student: Transcript, on: Day) -> Audit
   claim every at, line in result.requirements { shows_expired(line, requirements[at], student, on) }
   claim result.is_complete == every line in result.requirements { line.remaining.units() == 0 }
   claim holds_until_first_expiry(result)
+  claim counts_no_retake(result.requirements, requirements, student)
+  claim shows_unused(result, student)
 
   // That's all of the above, under one name for callers' claims.
   claim is_sound(result, requirements, student, on)
@@ -140,6 +182,10 @@ pub fn audit(requirements: [Requirement], student: Transcript, on: Day) -> Audit
   var lines = List<Line>()
   for position, wanted in requirements {
     lines.push(line_for(wanted, position, placed.requirement_of, student, on))
+  }
+
+  prove every taken in student.completions {
+    is_counted(lines, taken.id) == placed.requirement_of.has(taken.id)
   }
 
   unused = student.completions.filter(taken => not placed.requirement_of.has(taken.id))
@@ -169,6 +215,12 @@ fn line_for(
   claim is_fair(result, wanted, student, on)
   claim shows_expired(result, wanted, student, on)
   claim every fit in result.courses { requirement_of.get(fit.id) == some(position) }
+  claim every taken in student.completions {
+    if requirement_of.get(taken.id) == some(position)
+        and requirement.may_count(taken, wanted, student.exceptions, on) {
+      any fit in result.courses { fit.id == taken.id }
+    }
+  }
 
   fits = fits_of(wanted, student)
   courses = fits.filter(fit => fit.counts_on(on) and requirement_of.get(fit.id) == some(position))

@@ -1,4 +1,6 @@
 // Chooses which requirement each completed course fills, in one catalog's program.
+part proofs/placement
+
 import ./days { Day }
 import ./matching { Fills, Problem }
 import ./repeats { Groupings }
@@ -19,6 +21,36 @@ pub data Placement {
   is_best: Bool,
 }
 
+// For claims. A course is only put where it may count on that day.
+pub spec fn puts_what_counts(
+  requirement_of: Map<Int, Int>,
+  requirements: [Requirement],
+  student: Transcript,
+  on: Day,
+) -> Bool {
+  every taken in student.completions {
+    if requirement_of.get(taken.id) is some(position) {
+      0 <= position < requirements.size
+        and requirement.may_count(taken, requirements[position], student.exceptions, on)
+    }
+  }
+}
+
+// For claims. No two attempts at one course are both placed.
+pub spec fn puts_no_retake(
+  requirement_of: Map<Int, Int>,
+  requirements: [Requirement],
+  student: Transcript,
+) -> Bool {
+  every one in student.completions {
+    every other in student.completions {
+      if one.id != other.id and requirement_of.has(one.id) and requirement_of.has(other.id) {
+        not repeats.are_one_course(one, other, requirements, student.repeatable)
+      }
+    }
+  }
+}
+
 // Of the placements that get furthest, this is one that lasts longest before its credit expires.
 pub fn place(
   requirements: [Requirement],
@@ -26,38 +58,40 @@ pub fn place(
   on: Day,
   steps: Int = search.steps_for_an_audit,
 ) -> Placement {
+  claim puts_what_counts(result.requirement_of, requirements, transcript, on)
+  claim puts_no_retake(result.requirement_of, requirements, transcript)
+
   choices = Choices.new(requirements, transcript)
-  var budget = Budget(steps)
-  var best = choices.arrange_on(on, edit budget)
+  prove is_labeled(choices)
 
-  // Progress can only fall as credit expires, so look by halves for the last of these days on which
-  // it hasn't. What counts on a later day counts today too.
-  days = choices.days_when_credit_is_lost(after: on)
-  var low = 0, high = days.size, is_best = best.is_best
-  while low < high {
-    middle = (low + high) / 2
-    later = choices.arrange_on(days[middle], edit budget)
-    if later.progress >= best.progress and not choices.passes_over_a_course(later, on) {
-      best = later
-      low = middle + 1
-    } else {
-      is_best = is_best and later.is_best
-      high = middle
-    }
+  best = choices.longest_lasting(on, steps)
+  courses = choices.groupings.ways[best.way]
+  picks = choices.picks_of(courses, best.fills, best.on)
+  prove are_valid(picks, courses, choices, on)
+
+  Placement {
+    requirement_of: by_id(picks, choices.positions, transcript.completions),
+    is_best: best.is_best,
   }
-
-  var requirement_of = Map<Int, Int>()
-  for course, fill in best.fills {
-    requirement = fill else continue
-    attempt = choices.best_attempt(choices.groupings.ways[best.way][course], requirement, best.on)
-      else panic("a course is only put where it adds")
-    requirement_of[attempt.id] = choices.positions[requirement]
-  }
-
-  Placement { requirement_of, is_best }
 }
 
-data Attempt { id: Int, gain: Int, counts_until: Day? }
+fn by_id(picks: [Attempt?], positions: [Int], completions: Completions) -> Map<Int, Int> {
+  proved require are_distinct(picks, positions.size, completions.size)
+  claim is_map_of(result, picks, positions, completions)
+
+  var requirement_of = Map<Int, Int>()
+  for course, pick in picks {
+    invariant is_map_of(requirement_of, picks[..course], positions, completions)
+
+    attempt = pick else continue
+    requirement_of[completions[attempt.completion].id] = positions[attempt.requirement]
+  }
+
+  requirement_of
+}
+
+// One completion, as it would count for one requirement.
+data Attempt { completion: Int, requirement: Int, gain: Int, counts_until: Day? }
 
 // Here the requirements are in the order that they're filled, and `positions` has where each is
 // listed. `attempts[completion][requirement]` is none if that completion doesn't fit there.
@@ -69,28 +103,93 @@ type Choices {
 }
 
 fn Choices.new(as_listed: [Requirement], transcript: Transcript) -> Choices {
-  // Those with less choice go first, or another could take the only course that they can use.
-  var positions = List.filled_by(as_listed.size, position => position)
-  positions.sort_by(position => Int(as_listed[position].freedom()))
+  claim has_attempts_of(result, as_listed, transcript)
+  claim every courses in result.groupings.ways {
+    repeats.keeps_retakes_together(
+      courses, transcript.completions, as_listed, transcript.repeatable,
+    )
+  }
+
+  positions = filling_order(as_listed)
   requirements = positions.map(position => as_listed[position])
 
   needs = requirements.map(requirement => {
     if requirement.is_waived(transcript.exceptions) { 0 } else { requirement.need.units() }
   })
 
-  attempts = transcript.completions.map(taken => requirements.map(requirement => {
-    requirement.fit(taken, transcript.exceptions).map(fit => Attempt {
-      id: fit.id,
-      gain: requirement.need.units_from(fit),
-      counts_until: fit.counts_until,
+  attempts = List.filled_by(transcript.completions.size, completion => {
+    List.filled_by(positions.size, turn => {
+      attempt_at(completion, turn, as_listed[positions[turn]], transcript)
     })
-  }))
+  })
 
   groupings = repeats.group_attempts(transcript.completions, as_listed, transcript.repeatable)
   Choices { positions, needs, attempts, groupings }
 }
 
+// Those with less choice go first, or another could take the only course that they can use.
+fn filling_order(requirements: [Requirement]) -> List<Int> {
+  claim is_order_of(result, requirements)
+
+  var positions = List.filled_by(requirements.size, position => position)
+  positions.sort_by(position => Int(requirements[position].freedom()))
+  positions
+}
+
+fn attempt_at(completion: Int, turn: Int, wanted: Requirement, transcript: Transcript) -> Attempt? {
+  claim is_attempt(result, completion, turn, wanted, transcript)
+
+  fit = try wanted.fit(transcript.completions[completion], transcript.exceptions)
+  Attempt {
+    completion,
+    requirement: turn,
+    gain: wanted.need.units_from(fit),
+    counts_until: fit.counts_until,
+  }
+}
+
+fn Choices.longest_lasting(self, on: Day, steps: Int) -> Arrangement {
+  claim result.on >= on
+
+  var budget = Budget(steps)
+  var best = @arrange_on(on, edit budget)
+
+  // Progress can only fall as credit expires, so look by halves for the last of these days on which
+  // it hasn't. What counts on a later day counts today too.
+  days = @days_when_credit_is_lost(after: on)
+  var low = 0, high = days.size, is_best = best.is_best
+  while low < high {
+    middle = (low + high) / 2
+    later = @arrange_on(days[middle], edit budget)
+    if later.progress >= best.progress and not @passes_over_a_course(later, on) {
+      best = later
+      low = middle + 1
+    } else {
+      is_best = is_best and later.is_best
+      high = middle
+    }
+  }
+
+  Arrangement { ..best, is_best }
+}
+
+// For each course, the attempt that's put where the fills say.
+fn Choices.picks_of(self, courses: [List<Int>], fills: Fills, on: Day) -> List<Attempt?> {
+  proved require is_labeled(self)
+  claim are_valid(result, courses, self, on)
+
+  List.filled_by(courses.size, course => {
+    requirement = try fills[course]
+    some(
+      @best_attempt(courses[course], requirement, on)
+        else panic("a course is only put where it adds")
+    )
+  })
+}
+
 fn Choices.days_when_credit_is_lost(self, after: Day) -> List<Day> {
+  claim every day in result { day > after }
+
   var days = Set<Day>()
   for attempts in @attempts {
     for attempt in attempts {
@@ -103,6 +202,10 @@ fn Choices.days_when_credit_is_lost(self, after: Day) -> List<Day> {
 
 // Of one course's attempts, the one that adds most to the requirement on that day.
 fn Choices.best_attempt(self, course: [Int], requirement: Int, on: Day) -> Attempt? {
+  claim if result is some(attempt) {
+    is_among(attempt, course, requirement, self) and on <= (attempt.counts_until else on)
+  }
+
   course
     .filter_map(completion => @attempts[completion][requirement])
     .filter(attempt => on <= (attempt.counts_until else on))
@@ -113,6 +216,8 @@ fn Choices.best_attempt(self, course: [Int], requirement: Int, on: Day) -> Attem
 data Arrangement { way: Int, on: Day, fills: Fills, progress: List<Int>, is_best: Bool }
 
 fn Choices.arrange_on(self, on: Day, edit budget: Budget) -> Arrangement {
+  claim result.on == on
+
   var each_way = List<Arrangement>()
   for way, courses in @groupings.ways {
     gains = courses.map(course => List.filled_by(@needs.size, requirement => {
@@ -125,7 +230,7 @@ fn Choices.arrange_on(self, on: Day, edit budget: Budget) -> Arrangement {
   }
 
   best = each_way.max_by(one => one.progress[..]) else panic("there's always a grouping")
-  Arrangement { ..best, is_best: @groupings.is_all and each_way.all(one => one.is_best) }
+  Arrangement { ..best, on, is_best: @groupings.is_all and each_way.all(one => one.is_best) }
 }
 
 // Whether a requirement goes short, though a course that would help it on this day is unused or
