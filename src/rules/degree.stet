@@ -128,6 +128,28 @@ pub spec fn counts_no_retake(
   }
 }
 
+// For claims. While something remains of a requirement, no course that would help it is counted in
+// one that leaves more choice.
+spec fn misspends_no_course(
+  lines: [Line],
+  requirements: [Requirement],
+  student: Transcript,
+  on: Day,
+) -> Bool {
+  lines.size == requirements.size and every short, wanted in requirements {
+    every other, holder in requirements {
+      has_more_choice = requirement.degree_of_choice(holder) > requirement.degree_of_choice(wanted)
+      if lines[short].remaining.units() > 0 and has_more_choice {
+        every taken in student.completions {
+          if requirement.would_help(taken, wanted, student.exceptions, on) {
+            every fit in lines[other].courses { fit.id != taken.id }
+          }
+        }
+      }
+    }
+  }
+}
+
 // For claims. Each completed course is either counted or shown as unused, as it's recorded.
 spec fn shows_unused(audit: Audit, student: Transcript) -> Bool {
   is_as_recorded = every unused in audit.unused {
@@ -162,6 +184,7 @@ pub spec fn is_sound(
     and audit.is_complete == (every line in lines { line.remaining.units() == 0 })
     and holds_until_first_expiry(audit)
     and counts_no_retake(lines, requirements, student)
+    and misspends_no_course(lines, requirements, student, on)
     and shows_unused(audit, student)
 }
 
@@ -173,6 +196,7 @@ pub fn audit(requirements: [Requirement], student: Transcript, on: Day) -> Audit
   claim result.is_complete == every line in result.requirements { line.remaining.units() == 0 }
   claim holds_until_first_expiry(result)
   claim counts_no_retake(result.requirements, requirements, student)
+  claim misspends_no_course(result.requirements, requirements, student, on)
   claim shows_unused(result, student)
 
   // That's all of the above, under one name for callers' claims.
@@ -205,6 +229,20 @@ pub fn audit(requirements: [Requirement], student: Transcript, on: Day) -> Audit
   }
 }
 
+spec fn takes_only_what_counts(
+  wanted: Requirement,
+  position: Int,
+  requirement_of: Map<Int, Int>,
+  student: Transcript,
+  on: Day,
+) -> Bool {
+  every taken in student.completions {
+    if requirement_of.get(taken.id) == some(position) {
+      requirement.may_count(taken, wanted, student.exceptions, on)
+    }
+  }
+}
+
 fn line_for(
   wanted: Requirement,
   position: Int,
@@ -222,8 +260,15 @@ fn line_for(
     }
   }
 
-  fits = fits_of(wanted, student)
-  courses = fits.filter(fit => fit.counts_on(on) and requirement_of.get(fit.id) == some(position))
+  claim if result.remaining.units() > 0
+      and takes_only_what_counts(wanted, position, requirement_of, student, on) {
+    not wanted.is_waived(student.exceptions)
+      and placement.total_at(position, wanted.need, requirement_of, student.completions)
+        < wanted.need.units()
+  }
+
+  fits = student.completions.filter_map(taken => wanted.fit(taken, student.exceptions))
+  courses = counted_at(position, wanted, requirement_of, student, on)
   is_waived = wanted.is_waived(student.exceptions)
   remaining = if is_waived { wanted.need.zero() } else { wanted.need.less(courses) }
 
@@ -239,10 +284,56 @@ fn line_for(
   }
 }
 
-fn fits_of(wanted: Requirement, student: Transcript) -> List<Fit> {
+// The courses that are put at this position, and may count there.
+fn counted_at(
+  position: Int,
+  wanted: Requirement,
+  requirement_of: Map<Int, Int>,
+  student: Transcript,
+  on: Day,
+) -> List<Fit> {
   claim result.all_distinct(fit => fit.id)
+  claim every fit in result {
+    requirement_of.get(fit.id) == some(position) and any taken in student.completions {
+      requirement.shows(fit, taken, wanted, student.exceptions)
+        and requirement.may_count(taken, wanted, student.exceptions, on)
+    }
+  }
 
-  student.completions.filter_map(taken => wanted.fit(taken, student.exceptions))
+  claim every taken in student.completions {
+    if requirement_of.get(taken.id) == some(position)
+        and requirement.may_count(taken, wanted, student.exceptions, on) {
+      any fit in result { fit.id == taken.id }
+    }
+  }
+
+  claim if takes_only_what_counts(wanted, position, requirement_of, student, on) {
+    units_of(result, wanted.need)
+      == placement.total_at(position, wanted.need, requirement_of, student.completions)
+  }
+
+  var courses = List<Fit>()
+  for at, taken in student.completions {
+    invariant every fit in courses {
+      any earlier in 0..at { student.completions[earlier].id == fit.id }
+    }
+
+    invariant if takes_only_what_counts(wanted, position, requirement_of, student, on) {
+      units_of(courses, wanted.need)
+        == placement.total_at(position, wanted.need, requirement_of, student.completions[..at])
+    }
+
+    if requirement_of.get(taken.id) != some(position) { continue }
+    if wanted.fit(taken, student.exceptions) is some(fit) and fit.counts_on(on) {
+      courses.push(fit)
+    }
+  }
+
+  courses
+}
+
+spec fn units_of(fits: [Fit], need: Amount) -> Int {
+  if need is :courses(_) { fits.size } else { fits.sum(fit => fit.credits.units) }
 }
 
 // Taking a course again only helps if it's repeatable, or has expired here.

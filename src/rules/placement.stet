@@ -4,7 +4,7 @@ part proofs/placement
 import ./days { Day }
 import ./matching { Fills, Problem }
 import ./repeats { Groupings }
-import ./requirement { Completion, Exception, Requirement }
+import ./requirement { Amount, Completion, Exception, Requirement }
 import ./search { Budget, Matching }
 
 // An id is the table's key, so only a mistake in loading the rows could give one twice.
@@ -51,6 +51,37 @@ pub spec fn puts_no_retake(
   }
 }
 
+// For claims. What the courses that are put at this position add up to.
+pub spec fn total_at(
+  position: Int,
+  need: Amount,
+  requirement_of: Map<Int, Int>,
+  completions: [Completion],
+) -> Int {
+  completions.sum(taken => if requirement_of.get(taken.id) == some(position) {
+    requirement.worth(taken, need)
+  } else {
+    0
+  })
+}
+
+// For claims. A course that would help this requirement isn't put where there's more choice.
+pub spec fn loses_no_course(
+  wanted: Requirement,
+  requirement_of: Map<Int, Int>,
+  requirements: [Requirement],
+  student: Transcript,
+  on: Day,
+) -> Bool {
+  every taken in student.completions {
+    if requirement.would_help(taken, wanted, student.exceptions, on)
+        and requirement_of.get(taken.id) is some(position)
+        and requirements.get(position) is some(holder) {
+      requirement.degree_of_choice(holder) <= requirement.degree_of_choice(wanted)
+    }
+  }
+}
+
 // Of the placements that get furthest, this is one that lasts longest before its credit expires.
 pub fn place(
   requirements: [Requirement],
@@ -60,31 +91,77 @@ pub fn place(
 ) -> Placement {
   claim puts_what_counts(result.requirement_of, requirements, transcript, on)
   claim puts_no_retake(result.requirement_of, requirements, transcript)
+  claim every position, wanted in requirements {
+    wanted.is_waived(transcript.exceptions)
+      or total_at(position, wanted.need, result.requirement_of, transcript.completions)
+        >= wanted.need.units()
+      or loses_no_course(wanted, result.requirement_of, requirements, transcript, on)
+  }
 
   choices = Choices.new(requirements, transcript)
   prove is_labeled(choices)
 
   best = choices.longest_lasting(on, steps)
   courses = choices.groupings.ways[best.way]
-  picks = choices.picks_of(courses, best.fills, best.on)
+  var picks = choices.picks_of(courses, best.fills, best.on)
   prove are_valid(picks, courses, choices, on)
 
-  Placement {
-    requirement_of: by_id(picks, choices.positions, transcript.completions),
-    is_best: best.is_best,
+  choices.top_up(edit picks, courses, on)
+  requirement_of = by_id(picks, choices.positions, transcript.completions)
+
+  prove every turn, position in choices.positions {
+    total_at(position, requirements[position].need, requirement_of, transcript.completions)
+      == total_of(picks, turn)
   }
+
+  prove every turn, position in choices.positions {
+    if has_all_that_helps(turn, picks, courses, choices, on) {
+      loses_no_course(requirements[position], requirement_of, requirements, transcript, on)
+    }
+  }
+
+  Placement { requirement_of, is_best: best.is_best }
 }
 
 fn by_id(picks: [Attempt?], positions: [Int], completions: Completions) -> Map<Int, Int> {
   proved require are_distinct(picks, positions.size, completions.size)
+  proved require positions.all_distinct(position => position)
   claim is_map_of(result, picks, positions, completions)
+  claim every turn, position in positions {
+    every need: Amount {
+      if are_worth(picks, turn, need, completions) {
+        total_at(position, need, result, completions) == total_of(picks, turn)
+      }
+    }
+  }
 
   var requirement_of = Map<Int, Int>()
   for course, pick in picks {
     invariant is_map_of(requirement_of, picks[..course], positions, completions)
+    invariant every turn, position in positions {
+      every need: Amount {
+        if are_worth(picks, turn, need, completions) {
+          total_at(position, need, requirement_of, completions) == total_of(picks[..course], turn)
+        }
+      }
+    }
 
     attempt = pick else continue
+    spec before = requirement_of
     requirement_of[completions[attempt.completion].id] = positions[attempt.requirement]
+    prove every position in positions {
+      every need: Amount {
+        total_at(position, need, requirement_of, completions)
+          == total_at(position, need, before, completions)
+            + if position == positions[attempt.requirement] {
+              requirement.worth(completions[attempt.completion], need)
+            } else {
+              0
+            }
+      }
+    } by {
+      one_more_placed(position, need, before, requirement_of, completions, attempt.completion)
+    }
   }
 
   requirement_of
@@ -104,6 +181,7 @@ type Choices {
 
 fn Choices.new(as_listed: [Requirement], transcript: Transcript) -> Choices {
   claim has_attempts_of(result, as_listed, transcript)
+  claim has_needs_of(result, as_listed, transcript)
   claim every courses in result.groupings.ways {
     repeats.keeps_retakes_together(
       courses, transcript.completions, as_listed, transcript.repeatable,
@@ -161,7 +239,7 @@ fn Choices.longest_lasting(self, on: Day, steps: Int) -> Arrangement {
   while low < high {
     middle = (low + high) / 2
     later = @arrange_on(days[middle], edit budget)
-    if later.progress >= best.progress and not @passes_over_a_course(later, on) {
+    if later.progress >= best.progress {
       best = later
       low = middle + 1
     } else {
@@ -206,6 +284,8 @@ fn Choices.best_attempt(self, course: [Int], requirement: Int, on: Day) -> Attem
     is_among(attempt, course, requirement, self) and on <= (attempt.counts_until else on)
   }
 
+  claim if helps(course, requirement, self, on) { result is some(attempt) and attempt.gain > 0 }
+
   course
     .filter_map(completion => @attempts[completion][requirement])
     .filter(attempt => on <= (attempt.counts_until else on))
@@ -233,20 +313,68 @@ fn Choices.arrange_on(self, on: Day, edit budget: Budget) -> Arrangement {
   Arrangement { ..best, on, is_best: @groupings.is_all and each_way.all(one => one.is_best) }
 }
 
-// Whether a requirement goes short, though a course that would help it on this day is unused or
-// fills a later one. A later day's arrangement can do that with a course that has expired by then,
-// and yet get further than today's, if today's search stopped early.
-fn Choices.passes_over_a_course(self, arrangement: Arrangement, on: Day) -> Bool {
-  courses = @groupings.ways[arrangement.way]
-  for requirement, need in @needs {
-    if arrangement.progress[requirement] == need { continue }
-    for course, fill in arrangement.fills {
-      if fill is some(holder) and holder <= requirement { continue }
-      if @best_attempt(courses[course], requirement, on) is some(attempt) and attempt.gain > 0 {
-        return true
-      }
-    }
+// Gives each requirement that's short the courses that would help it, if they're unused or fill a
+// later one. That only changes anything if today's search stopped early. A later day's arrangement
+// may then have got further, and yet have left out a course because it has expired by that day.
+fn Choices.top_up(self, edit picks: List<Attempt?>, courses: [List<Int>], on: Day) {
+  proved require is_labeled(self) and are_valid(picks, courses, self, on)
+  claim are_valid(picks, courses, self, on)
+  claim every turn, need in @needs {
+    total_of(picks, turn) >= need or has_all_that_helps(turn, picks, courses, self, on)
   }
 
-  false
+  for requirement, need in @needs {
+    invariant are_valid(picks, courses, self, on)
+    invariant every turn in 0..requirement {
+      total_of(picks, turn) >= @needs[turn] or has_all_that_helps(turn, picks, courses, self, on)
+    }
+
+    @top_up_one(edit picks, courses, requirement, need, on)
+  }
+}
+
+fn Choices.top_up_one(
+  self,
+  edit picks: List<Attempt?>,
+  courses: [List<Int>],
+  requirement: Int,
+  need: Int,
+  on: Day,
+) {
+  proved require is_labeled(self) and are_valid(picks, courses, self, on)
+  claim are_valid(picks, courses, self, on)
+  claim total_of(picks, requirement) >= need
+    or has_all_that_helps(requirement, picks, courses, self, on)
+  claim every course, pick in old picks {
+    if is_taken_by(pick, requirement) { picks[course] == pick }
+  }
+
+  claim every turn in 0..requirement { total_of(picks, turn) == total_of(old picks, turn) }
+
+  var total = picks.sum(pick => if pick is some(held) and held.requirement == requirement {
+    held.gain
+  } else {
+    0
+  })
+
+  for course, attempts in courses {
+    invariant are_valid(picks, courses, self, on)
+    invariant total == total_of(picks, requirement)
+    invariant every done in 0..course {
+      is_taken_by(picks[done], requirement) or not helps(courses[done], requirement, self, on)
+    }
+
+    invariant every at, pick in old picks {
+      if is_taken_by(pick, requirement) { picks[at] == pick }
+    }
+
+    invariant every turn in 0..requirement { total_of(picks, turn) == total_of(old picks, turn) }
+
+    if total >= need { return }
+    if picks[course] is some(held) and held.requirement <= requirement { continue }
+    if @best_attempt(attempts, requirement, on) is some(attempt) and attempt.gain > 0 {
+      picks[course] = attempt
+      total += attempt.gain
+    }
+  }
 }

@@ -23,8 +23,22 @@ pub fn Requirement.lists(self, course: Str) -> Bool {
 // How much choice a requirement leaves, from least to most.
 pub type Freedom = no_choice | from_a_list | any_course
 
+// The rule, for claims: 0 if it leaves no choice, 1 for any other list and 2 if it takes any
+// course.
+pub spec fn degree_of_choice(requirement: Requirement) -> Int {
+  opaque
+
+  listed = requirement.courses else return 2
+  match requirement.need {
+    :courses(count) => if listed.size != 1 and count < listed.size { 1 } else { 0 }
+    :credits(_) => if listed.size != 1 { 1 } else { 0 }
+  }
+}
+
 // A longer list whose need is in credits is always a choice, even if it takes all of its courses.
 pub fn Requirement.freedom(self) -> Freedom {
+  claim Int(result) == degree_of_choice(self)
+
   listed = @courses else return :any_course
   needs_them_all = @need is :courses(count) and count >= listed.size
   if listed.size == 1 or needs_them_all { :no_choice } else { :from_a_list }
@@ -209,6 +223,21 @@ pub fn Amount.units(self) -> Int {
     :courses(count) => count
     :credits(credits) => credits.units
   }
+}
+
+// For claims. What a completed course is worth toward this need, in those units.
+pub spec fn worth(taken: Completion, need: Amount) -> Int {
+  if need is :courses(_) { 1 } else { taken.credits.units }
+}
+
+// For claims. The course may count for the requirement, and would lessen what remains of it.
+pub spec fn would_help(
+  taken: Completion,
+  wanted: Requirement,
+  exceptions: [Exception],
+  on: Day,
+) -> Bool {
+  may_count(taken, wanted, exceptions, on) and worth(taken, wanted.need) > 0
 }
 
 // What one course adds, in those units.

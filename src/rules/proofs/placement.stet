@@ -1,10 +1,29 @@
 // Terms for the proofs in placement.stet.
 part of placement
 
-// It has each requirement's position once.
+// It has each requirement's position once, and those with less choice come first.
 spec fn is_order_of(positions: [Int], requirements: [Requirement]) -> Bool {
   positions.size == requirements.size
     and (every position in positions { 0 <= position < requirements.size })
+    and (every position in 0..requirements.size { positions.has(position) })
+    and positions.all_distinct(position => position)
+    and every j in 0..positions.size {
+      every i in 0..j {
+        requirement.degree_of_choice(requirements[positions[i]])
+          <= requirement.degree_of_choice(requirements[positions[j]])
+      }
+    }
+}
+
+spec fn has_needs_of(
+  choices: Choices,
+  requirements: [Requirement],
+  transcript: Transcript,
+) -> Bool {
+  choices.needs.size == choices.positions.size and every turn, position in choices.positions {
+    requirements.get(position) is some(wanted)
+      and (wanted.is_waived(transcript.exceptions) or choices.needs[turn] == wanted.need.units())
+  }
 }
 
 spec fn is_attempt(
@@ -17,12 +36,16 @@ spec fn is_attempt(
   opaque
 
   taken = transcript.completions.get(completion) else return false
-  every day: Day {
+  has_exact_last_day = every day: Day {
     requirement.may_count(taken, wanted, transcript.exceptions, day)
       == (found is some(attempt) and day <= (attempt.counts_until else day))
   }
+
+  has_exact_last_day
     and if found is some(attempt) {
-      attempt.completion == completion and attempt.requirement == turn
+      attempt.completion == completion
+        and attempt.requirement == turn
+        and attempt.gain == requirement.worth(taken, wanted.need)
     }
 }
 
@@ -105,4 +128,64 @@ spec fn is_labeled(choices: Choices) -> Bool {
       }
     }
   }
+}
+
+spec fn total_of(picks: [Attempt?], turn: Int) -> Int {
+  picks.sum(pick => if pick is some(held) and held.requirement == turn { held.gain } else { 0 })
+}
+
+spec fn are_worth(picks: [Attempt?], turn: Int, need: Amount, completions: [Completion]) -> Bool {
+  every pick in picks {
+    if pick is some(held) and held.requirement == turn {
+      completions.get(held.completion) is some(taken)
+        and held.gain == requirement.worth(taken, need)
+    }
+  }
+}
+
+// The course fills this requirement or an earlier one.
+spec fn is_taken_by(pick: Attempt?, turn: Int) -> Bool {
+  pick is some(held) and held.requirement <= turn
+}
+
+spec fn helps(course: [Int], turn: Int, choices: Choices, on: Day) -> Bool {
+  any completion in course {
+    0 <= completion < choices.attempts.size
+      and 0 <= turn < choices.attempts[completion].size
+      and choices.attempts[completion][turn] is some(attempt)
+      and on <= (attempt.counts_until else on)
+      and attempt.gain > 0
+  }
+}
+
+spec fn has_all_that_helps(
+  turn: Int,
+  picks: [Attempt?],
+  courses: [List<Int>],
+  choices: Choices,
+  on: Day,
+) -> Bool {
+  picks.size == courses.size and every course, pick in picks {
+    is_taken_by(pick, turn) or not helps(courses[course], turn, choices, on)
+  }
+}
+
+// Placing one more completion adds its worth at its own position, and nothing at any other.
+proof fn one_more_placed(
+  position: Int,
+  need: Amount,
+  before: Map<Int, Int>,
+  after: Map<Int, Int>,
+  completions: [Completion],
+  at: Int,
+) {
+  require 0 <= at < completions.size and not before.has(completions[at].id)
+  require every i, taken in completions { i == at or after.get(taken.id) == before.get(taken.id) }
+  claim total_at(position, need, after, completions)
+    == total_at(position, need, before, completions)
+      + if after.get(completions[at].id) == some(position) {
+        requirement.worth(completions[at], need)
+      } else {
+        0
+      }
 }
