@@ -287,8 +287,10 @@ fn Choices.best_attempt(self, course: [Int], requirement: Int, on: Day) -> Attem
   claim if helps(course, requirement, self, on) { result is some(attempt) and attempt.gain > 0 }
 
   course
-    .filter_map(completion => @attempts[completion][requirement])
-    .filter(attempt => on <= (attempt.counts_until else on))
+    .filter_map(completion => {
+      attempt = try @attempts[completion][requirement]
+      if on <= (attempt.counts_until else on) { attempt } else { none }
+    })
     .max_by(attempt => attempt.gain)
 }
 
