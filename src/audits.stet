@@ -13,10 +13,9 @@ import ./exceptions
 import ./inputs { Code }
 import ./programs
 import ./rules/days { Day }
-import ./rules/equivalence
-import ./rules/graduation { Available, Records, Unavailable }
-import ./rules/placement { Transcript }
-import ./rules/requirement { Completion }
+import ./rules/degree
+import ./rules/graduation { Available, Options, Records, Unavailable }
+import ./rules/placement { Completions, Transcript }
 import ./rules/rights { Catalog }
 
 pub fn add_routes(edit router: http.Router<Text>) {
@@ -37,6 +36,28 @@ data Report is Json {
 }
 
 fn show_audit(caller: SignedIn<Text>, request: http.Request, id: Int, what_if: WhatIf) -> Report {
+  claim before access.open_record(_, _, opened) { opened == id }
+
+  // The reply is what the rules give for the records, under the program and on the day that it
+  // names.
+  claim if succeeds {
+    any load(_, _, program, on) returned records {
+      program == result.program
+        and on == result.on
+        and result.student_id == id
+        and identical(
+          Options { available: result.available, unavailable: result.unavailable },
+          graduation.options(records, on),
+        )
+    }
+  }
+
+  claim if succeeds {
+    any completions.history_of(_, _) returned saved {
+      every option in result.available { saved.has_credits_of(option.audit, result.on) }
+    }
+  }
+
   (program, on, records) = db.snapshot(tx => {
     record = access.open_record(edit tx, caller, id)
     if what_if.program is some(other) { programs.check_exists(edit tx, other) }
@@ -45,8 +66,20 @@ fn show_audit(caller: SignedIn<Text>, request: http.Request, id: Int, what_if: W
     (program, on, load(edit tx, record, program, on))
   })
 
+  prove any load(_, _, a, b) returned c { a == program and b == on and identical(c, records) }
+  prove any completions.history_of(_, _) returned saved {
+    any equivalences.reached_from(_, _) returned links {
+      saved.gives(records.student.completions, links, on)
+    }
+  }
+
   // The search may be long, so it runs after the database's connection has been given back.
   options = request.compute(() => graduation.options(records, on))
+  prove identical(options, graduation.options(records, on))
+  prove every option in options.available {
+    degree.counts_only(option.audit, records.student.completions)
+  }
+
   Report {
     student_id: id,
     program,
@@ -57,6 +90,25 @@ fn show_audit(caller: SignedIn<Text>, request: http.Request, id: Int, what_if: W
 }
 
 fn load(edit tx: Tx, record: Record, program: Str, on: Day) -> Records {
+  claim if succeeds {
+    any completions.history_of(_, _) returned saved {
+      any equivalences.reached_from(_, _) returned links {
+        saved.gives(result.student.completions, links, on)
+      }
+    }
+  }
+
+  // To save time only some catalogs' requirements are loaded, but never too few.
+  claim if succeeds {
+    any programs.requirements_of(_, asked, years) returned found {
+      asked == program
+        and identical(found, result.requirements)
+        and every catalog in result.catalogs {
+          if rights.may_use(catalog, result.terms, on) { years.has(catalog.year) }
+        }
+    }
+  }
+
   catalogs = tx.all<Catalog>("select * from {access.catalogs()} order by starts_on")
   current = catalogs.filter(catalog => catalog.starts_on <= on <= catalog.usable_until)
   Records {
@@ -71,16 +123,8 @@ fn load(edit tx: Tx, record: Record, program: Str, on: Day) -> Records {
   }
 }
 
-fn load_completions(edit tx: Tx, record: Record, on: Day) -> List<Completion> {
-  completed = completions.completed_by(edit tx, record).filter(each => each.ends_on <= on)
-  links = equivalences.reached_from(edit tx, completed.map(each => copy each.course))
-  by_course = links.group_by(link => copy link.course)
-  completed.map(each => Completion {
-    id: each.id,
-    course: each.course,
-    term: each.term,
-    term_ends_on: each.ends_on,
-    credits: each.credits,
-    names: equivalence.names_of(each.course, each.starts_on, by_course),
-  })
+fn load_completions(edit tx: Tx, record: Record, on: Day) -> Completions {
+  saved = completions.history_of(edit tx, record)
+  links = equivalences.reached_from(edit tx, saved.rows.map(row => copy row.course))
+  saved.completions_on(on, links)
 }

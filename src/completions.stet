@@ -1,8 +1,6 @@
-// The courses that each student has completed. A row doesn't store its credits, which are always
-// looked up by its term, so a correction to a course's history reaches everyone who took it.
+// The courses that each student has completed.
 import error
 import json { Json }
-import sql { Row }
 import server/db { Tx }
 import server/http { SignedIn }
 import server/row
@@ -12,8 +10,8 @@ import ./clock
 import ./courses
 import ./enrollment
 import ./inputs { Code }
-import ./rules/credit { CreditChange, Credits }
-import ./rules/days { Day }
+import ./rules/credit
+import ./rules/history { ChangeOf, Completed, History, Stored }
 import ./terms { Term }
 
 pub fn add_routes(edit router: http.Router<Text>) {
@@ -24,20 +22,8 @@ pub fn add_routes(edit router: http.Router<Text>) {
 
 const most_completions = 300
 
-pub data Completed is Json {
-  id: Int,
-  course: Text,
-  term: Text,
-  starts_on: Day,
-  ends_on: Day,
-  credits: Credits,
-}
-
-data Stored is Row { id: Int, course: Text, term: Text, starts_on: Day, ends_on: Day }
-data ChangeOf is Row { course: Text, change: CreditChange }
-
-// Oldest first.
-pub fn completed_by(edit tx: Tx, record: Record) -> List<Completed> {
+// Its rows are oldest first.
+pub fn history_of(edit tx: Tx, record: Record) -> History {
   rows = tx.all<Stored>("""
     select completion.id, completion.course, completion.term, term.starts_on, term.ends_on
     from {access.completions(record)} join {access.terms()} on term.code = completion.term
@@ -46,25 +32,13 @@ pub fn completed_by(edit tx: Tx, record: Record) -> List<Completed> {
 
   codes = rows.map(each => copy each.course)
   changes = tx.all<ChangeOf>("select * from {access.credit_changes()} where course = any({codes})")
-  rows.map(each => {
-    history = changes.filter(of => of.course == each.course).map(of => of.change)
-    credits = credit.credits_in_term(history, each.starts_on)
-      else panic("a completed course had credits in its term")
-    Completed {
-      id: each.id,
-      course: each.course,
-      term: each.term,
-      starts_on: each.starts_on,
-      ends_on: each.ends_on,
-      credits,
-    }
-  })
+  History { rows, changes }
 }
 
 data Completions is Json { items: List<Completed> }
 
 fn show_completions(caller: SignedIn<Text>, edit tx: Tx, id: Int) -> Completions {
-  Completions { items: completed_by(edit tx, access.open_record(edit tx, caller, id)) }
+  Completions { items: history_of(edit tx, access.open_record(edit tx, caller, id)).completed() }
 }
 
 fn put_completion(registrar: Registrar, edit tx: Tx, id: Int, term: Code, course: Code) {

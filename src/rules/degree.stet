@@ -166,6 +166,22 @@ spec fn shows_unused(audit: Audit, student: Transcript) -> Bool {
   }
 }
 
+// For claims. Each course that's counted is one of these, as it's recorded.
+pub spec fn counts_only(audit: Audit, completions: [Completion]) -> Bool {
+  opaque
+
+  every line in audit.requirements {
+    every fit in line.courses {
+      any taken in completions {
+        taken.id == fit.id
+          and taken.course == fit.course
+          and taken.term == fit.term
+          and taken.credits == fit.credits
+      }
+    }
+  }
+}
+
 // For claims. The audit has these requirements, all of them and no others. It's complete just when
 // nothing remains of any.
 pub spec fn is_sound(
@@ -186,6 +202,7 @@ pub spec fn is_sound(
     and counts_no_retake(lines, requirements, student)
     and misspends_no_course(lines, requirements, student, on)
     and shows_unused(audit, student)
+    and counts_only(audit, student.completions)
 }
 
 pub fn audit(requirements: [Requirement], student: Transcript, on: Day) -> Audit {
@@ -198,6 +215,7 @@ pub fn audit(requirements: [Requirement], student: Transcript, on: Day) -> Audit
   claim counts_no_retake(result.requirements, requirements, student)
   claim misspends_no_course(result.requirements, requirements, student, on)
   claim shows_unused(result, student)
+  claim counts_only(result, student.completions)
 
   // That's all of the above, under one name for callers' claims.
   claim is_sound(result, requirements, student, on)

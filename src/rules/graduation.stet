@@ -81,6 +81,10 @@ pub fn options(records: Records, on: Day) -> Options {
     any catalog in records.catalogs { is_under(option, catalog, records, on) }
   }
 
+  claim every option in result.available {
+    degree.counts_only(option.audit, records.student.completions)
+  }
+
   // No catalog that the student may use is left out, if it has their program.
   claim every catalog in records.catalogs {
     if has_program(catalog, records) and rights.may_use(catalog, records.terms, on) {
