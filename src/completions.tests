@@ -11,7 +11,7 @@ pub fn put(id: Int, term: Str, course: Str) -> Reply {
 }
 
 // Returns a student who was enrolled in 2024FA and 2025SP. CS101 is worth 3 credits.
-fn enrolled_student() -> Int {
+pub fn enrolled_student() -> Int {
   students.add_simple_program()
   enrollment.add_academic_year(2024)
   courses.add("CS101")
@@ -21,7 +21,7 @@ fn enrolled_student() -> Int {
   id
 }
 
-fn credits_of(id: Int, position: Int) -> Text {
+pub fn credits_of(id: Int, position: Int) -> Text {
   registrar().get("/students/{id}/completions").json_at("items.{position}.credits")
 }
 

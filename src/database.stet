@@ -161,5 +161,17 @@ pub Migrations is db.Schema {
         create index exception_by_requirement on exception (catalog, program, requirement)
         """,
     ),
+
+    // An audit panics on a course that has no credits, so no write may leave one.
+    db_rules.always(
+      "completed_course_had_credits",
+      "completion",
+      """
+        exists (
+          select 1 from credit_change, term
+          where credit_change.course = completion.course and term.code = completion.term
+            and credit_change.effective_on <= term.starts_on)
+        """,
+    ),
   ]
 }
