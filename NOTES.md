@@ -35,4 +35,5 @@
 - An exception belongs to the program that the student had when it was approved, names a course by the code that it was taken under, and outlasts a change of adviser. A substitute still has to be recent enough.
 - The registrar may correct a catalog or a program at any time, and audits follow. A requirement that has an exception can't be removed.
 - An audit for another day uses today's records and exceptions, without the courses that end after that day.
+- The ids of completed courses and exceptions are random numbers of up to 15 digits, so that they say nothing of other students. Older rows keep the ids that they had.
 - A student can have 300 completed courses and 200 exceptions, and a program 100 requirements. Credits have two decimal places, and dates are in the years 1900 to 2999.

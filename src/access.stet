@@ -1,6 +1,7 @@
 // Who is calling, and which rows they may reach. A statement takes each table from one of these
 // functions, so a handler can't forget whose rows they are.
 
+import clock
 import error
 import json { Json }
 import keys
@@ -129,6 +130,10 @@ pub check Record { pub student: Student }
 pub fn open_record(edit tx: Tx, caller: SignedIn<Text>, id: Int) -> Record {
   Record { student: error.found(tx.find<Student>(students(caller), id)) }
 }
+
+// An id for a row of a student's record. One from a counter would tell them how many rows others
+// have. It has at most 15 digits, which any reader of JSON keeps exactly.
+pub fn new_row_id() -> Int { 1 + clock.random_id(999_999_999_999_999) }
 
 pub type Enrollments {}
 Enrollments is tables.Shared { name = "enrollment" }

@@ -59,8 +59,9 @@ fn put_completion(registrar: Registrar, edit tx: Tx, id: Int, term: Code, course
   }
 
   tx.execute("""
-    insert into {access.editable_completions(registrar)} (student_id, term, course)
-    values ({id}, {term}, {course}) on conflict do nothing
+    insert into {access.editable_completions(registrar)} (id, student_id, term, course)
+    values ({access.new_row_id()}, {id}, {term}, {course})
+    on conflict (student_id, term, course) do nothing
     """)
 
   if row.required(tx.one<Int>("select count(*) from {access.completions(record)}"))

@@ -40,7 +40,9 @@ data Approvals is Json { items: List<Approval> }
 
 fn list_exceptions(caller: SignedIn<Text>, edit tx: Tx, id: Int) -> Approvals {
   record = access.open_record(edit tx, caller, id)
-  Approvals { items: tx.all<Approval>("select * from {access.exceptions(record)} order by id") }
+  Approvals {
+    items: tx.all<Approval>("select * from {access.exceptions(record)} order by approved_at, id"),
+  }
 }
 
 type Reason = Text where 1 <= it.char_count() <= 2000
@@ -69,10 +71,11 @@ fn approve(caller: SignedIn<Text>, edit tx: Tx, id: Int, new: NewException) -> C
 
   added = tx.execute_one<Added>("""
     insert into {table}
-      (student_id, catalog, program, requirement, kind, course, counts_until, reason, approved_by)
-    values ({id}, {new.catalog}, {record.student.program}, {new.requirement}, {new.kind},
-      {new.course}, {new.counts_until}, {new.reason}, {record.student.adviser_id})
-    on conflict do nothing returning id
+      (id, student_id, catalog, program, requirement, kind, course, counts_until, reason, approved_by)
+    values ({access.new_row_id()}, {id}, {new.catalog}, {record.student.program}, {new.requirement},
+      {new.kind}, {new.course}, {new.counts_until}, {new.reason}, {record.student.adviser_id})
+    on conflict (student_id, catalog, program, requirement, kind, coalesce(course, '')) do nothing
+    returning id
     """)
 
   Created(added else fail error.conflict("the student has that exception", code: "duplicate"))

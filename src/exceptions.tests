@@ -1,6 +1,6 @@
 import keys { KeyChecks }
 import tasks
-import server/scenarios { Reply, TestClient }
+import server/scenarios { Reply, TestClient, wait }
 import ./main { registrar, test_keys, with_server }
 import ./students
 
@@ -72,5 +72,21 @@ test "an exception that's sent twice at once is kept once" {
     })
 
     expect statuses.sorted() == [201, 409]
+  })
+}
+
+test "exceptions are listed in the order that they were approved" {
+  with_server(() => {
+    students.add_simple_program()
+    (ann, ada) = students.add("ann")
+    ids = List.filled_by(6, at => {
+      courses.add("C{at}")
+      wait(1s)
+      send(ada.client, ann.id, 2024, "free", "\"kind\":\"substitution\",\"course\":\"C{at}\"")
+        .int_at("id")
+    })
+
+    listed = ann.client.get("/students/{ann.id}/exceptions")
+    expect List.filled_by(ids.size, at => listed.int_at("items.{at}.id")) == ids
   })
 }
