@@ -111,6 +111,11 @@ Students is tables.Shared { name = "student" }
 
 pub data Student is Json, Row { id: Int, name: Text, program: Text, adviser_id: Int? }
 
+fn with_names(rows: sql.Writable<Students, sql.Everyone>) -> sql.Rows<Student> {
+  "select student.*, account.name from {rows} join {Accounts.rows()} on account.id = student.id"
+}
+
+// Those whose records the caller may open.
 pub fn students(caller: SignedIn<Text>) -> sql.Rows<Student> {
   me = account_id(caller)
   var seen = Students.rows()
@@ -118,17 +123,61 @@ pub fn students(caller: SignedIn<Text>) -> sql.Rows<Student> {
     seen = seen.where_any(["id = {me}", "adviser_id = {me}"])
   }
 
-  "select student.*, account.name from {seen} join {Accounts.rows()} on account.id = student.id"
+  with_names(seen)
 }
 
 pub fn editable_students(_: Registrar) -> sql.Writable<Students, sql.Everyone> { Students.rows() }
 
-// Shows that the caller may read this student's record.
-pub check Record { pub student: Student }
+// Shows that the viewer may read this student's record. Apart from the registrar's own functions,
+// nothing gives a student's enrollment, completions or exceptions without one.
+pub check Record { pub readonly student: Student, viewer_id: Int, is_registrar: Bool }
+  where is_registrar or viewer_id == student.id or student.adviser_id == viewer_id
+
+// The rule, for claims.
+spec fn may_see(caller: SignedIn<Text>, student: Student) -> Bool {
+  caller.role == Int(Role.registrar)
+    or caller.id.to_int() == some(student.id)
+    or is_adviser(caller, student)
+}
+
+spec fn is_adviser(caller: SignedIn<Text>, student: Student) -> Bool {
+  student.adviser_id is some(adviser) and caller.id.to_int() == some(adviser)
+}
+
+pub fn open_record(edit tx: Tx, caller: SignedIn<Text>, id: Int) -> Record {
+  claim if succeeds { may_see(caller, result.student) }
+
+  // Keep this to one line. What's found may be private, and only `admit` is proved to hide it.
+  admit(caller, tx.find<Student>(with_names(Students.rows()), id))
+}
 
 // Anyone else gets 404, as if there were no such student.
-pub fn open_record(edit tx: Tx, caller: SignedIn<Text>, id: Int) -> Record {
-  Record { student: error.found(tx.find<Student>(students(caller), id)) }
+fn admit(caller: SignedIn<Text>, found: Student?) -> Record {
+  claim succeeds == (found is some(student) and may_see(caller, student))
+  claim if succeeds { found == some(result.student) }
+
+  (viewer_id, is_registrar) = (account_id(caller), caller.role == Int(Role.registrar))
+  student = found else fail error.not_found()
+  if not (is_registrar or viewer_id == student.id or student.adviser_id == viewer_id) {
+    fail error.not_found()
+  }
+
+  Record { student, viewer_id, is_registrar }
+}
+
+// Nothing calls this. It proves that an outsider is refused in just the same way whatever the
+// student's row holds, and whether or not there is one.
+pub fn refusal_tells_nothing(caller: SignedIn<Text>, student: Student) -> ProofOnly<Bool>
+    fails nothing {
+  claim result
+
+  (with_row, without) = (refusal(caller, student), refusal(caller, none))
+  proof_only(may_see(caller, student) or (with_row is not none and identical(with_row, without)))
+}
+
+fn refusal(caller: SignedIn<Text>, found: Student?) -> error.Error? {
+  _ = admit(caller, found) catch refused { return refused }
+  none
 }
 
 // An id for a row of a student's record. One from a counter would tell them how many rows others
@@ -169,6 +218,8 @@ pub fn editable_exceptions(
   caller: SignedIn<Text>,
   record: Record,
 ) -> sql.Writable<Exceptions, sql.Everyone> {
+  claim succeeds == is_adviser(caller, record.student)
+
   if record.student.adviser_id != account_id(caller) {
     fail error.forbidden("only the student's adviser may do that")
   }

@@ -23,7 +23,7 @@ fn give_record(ann: Person, ada: Person) -> Reply {
 }
 
 // Each write is tried in two worlds of its own, which is more than one test can hold. These turn an
-// outsider away by their role before any record is read, as main.tests shows.
+// outsider away by their role before any record is read, and main.tests tries them.
 const registrar_writes: List<Str> = [
   "POST /accounts",
   "PUT /students/:id",
