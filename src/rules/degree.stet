@@ -81,6 +81,32 @@ spec fn has_expired(taken: Completion, wanted: Requirement, student: Transcript,
     and not requirement.may_count(taken, wanted, student.exceptions, on)
 }
 
+// For claims. While something remains, the options are the listed courses that could still be
+// added: those that are repeatable, or that no course which may count here stands for.
+spec fn shows_options(line: Line, wanted: Requirement, student: Transcript, on: Day) -> Bool {
+  if line.remaining.units() == 0 { return line.options is some(options) and options.is_empty() }
+  are_left_to_take(line.options, wanted, student, on)
+}
+
+spec fn are_left_to_take(
+  found: List<Text>?,
+  wanted: Requirement,
+  student: Transcript,
+  on: Day,
+) -> Bool {
+  opaque
+
+  listed = wanted.courses else return found is none
+  options = found else return false
+  (every course in options { listed.has(course) }) and every course in listed {
+    is_held = any taken in student.completions {
+      taken.names.has(course) and requirement.may_count(taken, wanted, student.exceptions, on)
+    }
+
+    options.has(course) == (student.repeatable.has(course) or not is_held)
+  }
+}
+
 // For claims. `progress_holds_until` is the first of the last days of the courses that are counted.
 spec fn holds_until_first_expiry(audit: Audit) -> Bool {
   until = audit.progress_holds_until
@@ -196,6 +222,7 @@ pub spec fn is_sound(
   lines.size == requirements.size
     and (every at, line in lines { is_fair(line, requirements[at], student, on) })
     and (every at, line in lines { shows_expired(line, requirements[at], student, on) })
+    and (every at, line in lines { shows_options(line, requirements[at], student, on) })
     and share_no_course(lines)
     and audit.is_complete == (every line in lines { line.remaining.units() == 0 })
     and holds_until_first_expiry(audit)
@@ -210,6 +237,7 @@ pub fn audit(requirements: [Requirement], student: Transcript, on: Day) -> Audit
   claim result.requirements.size == requirements.size
   claim every at, line in result.requirements { is_fair(line, requirements[at], student, on) }
   claim every at, line in result.requirements { shows_expired(line, requirements[at], student, on) }
+  claim every at, line in result.requirements { shows_options(line, requirements[at], student, on) }
   claim result.is_complete == every line in result.requirements { line.remaining.units() == 0 }
   claim holds_until_first_expiry(result)
   claim counts_no_retake(result.requirements, requirements, student)
@@ -270,6 +298,7 @@ fn line_for(
 ) -> Line {
   claim is_fair(result, wanted, student, on)
   claim shows_expired(result, wanted, student, on)
+  claim shows_options(result, wanted, student, on)
   claim every fit in result.courses { requirement_of.get(fit.id) == some(position) }
   claim every taken in student.completions {
     if requirement_of.get(taken.id) == some(position)
@@ -356,9 +385,17 @@ spec fn units_of(fits: [Fit], need: Amount) -> Int {
 
 // Taking a course again only helps if it's repeatable, or has expired here.
 fn left_to_take(wanted: Requirement, student: Transcript, on: Day) -> List<Text>? {
+  claim are_left_to_take(result, wanted, student, on)
+
   listed = try wanted.courses
   var held = Set<Text>()
-  for taken in student.completions {
+  for at, taken in student.completions {
+    invariant every course: Text {
+      held.has(course) == any earlier in student.completions[..at] {
+        earlier.names.has(course) and requirement.may_count(earlier, wanted, student.exceptions, on)
+      }
+    }
+
     if wanted.fit(taken, student.exceptions) is some(fit) and fit.counts_on(on) {
       held.extend(taken.names)
     }

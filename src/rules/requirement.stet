@@ -147,6 +147,9 @@ pub spec fn shows(
     and fit.course == taken.course
     and fit.term == taken.term
     and fit.credits == taken.credits
+    and (if fit.counts_as is some(name) {
+      taken.names.has(name) and requirement.courses is some(listed) and listed.has(name)
+    })
     and fit.is_substitute == not is_listed(taken, requirement)
     and (fit.counts_until is none) == (requirement.max_age_years is none)
     and has_exact_last_day
