@@ -99,6 +99,22 @@ def check_required(report, required):
                 assert not (required[line["code"]] - expired) & spent, line
 
 
+def merge_courses():
+    """Has each of six completed courses stand for two others, which is too many groupings to try."""
+    for number in range(200, 218, 3):
+        for half in (number + 1, number + 2):
+            call("POST", "/equivalences", {"course": f"C{number}", "counts_as": f"C{half}"})
+    return [(f"C{number}", {f"C{number + 1}", f"C{number + 2}"}) for number in range(200, 218, 3)]
+
+
+def check_merged(report, merged):
+    """A course that stands for two others never counts beside either."""
+    for option in report["available"]:
+        assert not option["audit"]["is_best_match"]
+        counted = {course["course"] for line in option["audit"]["requirements"] for course in line["courses"]}
+        assert not any(whole in counted and halves & counted for whole, halves in merged)
+
+
 def check(report):
     assert [option["catalog"] for option in report["available"]] == list(YEARS)
     for option in report["available"]:
@@ -130,6 +146,13 @@ try:
     print(f"with required courses it took {time.monotonic() - started:.1f} s")
     check(report)
     check_required(report, required)
+
+    merged = merge_courses()
+    started = time.monotonic()
+    report = call("GET", f"{student}/audit?on=2020-01-01")
+    print(f"with the most groupings it took {time.monotonic() - started:.1f} s")
+    check(report)
+    check_merged(report, merged)
 finally:
     server.terminate()
     server.wait()

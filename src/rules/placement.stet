@@ -230,15 +230,16 @@ fn Choices.longest_lasting(self, on: Day, steps: Int) -> Arrangement {
   claim result.on >= on
 
   var budget = Budget(steps)
-  var best = @arrange_on(on, edit budget)
+  var best = @arrange_on(on, List.filled_by(@groupings.ways.size, way => way), edit budget)
 
   // Progress can only fall as credit expires, so look by halves for the last of these days on which
-  // it hasn't. What counts on a later day counts today too.
+  // it hasn't. What counts on a later day counts today too, and a grouping that's behind stays so.
   days = @days_when_credit_is_lost(after: on)
+  leaders = copy best.ties
   var low = 0, high = days.size, is_best = best.is_best
   while low < high {
     middle = (low + high) / 2
-    later = @arrange_on(days[middle], edit budget)
+    later = @arrange_on(days[middle], leaders, edit budget)
     if later.progress >= best.progress {
       best = later
       low = middle + 1
@@ -294,15 +295,23 @@ fn Choices.best_attempt(self, course: [Int], requirement: Int, on: Day) -> Attem
     .max_by(attempt => attempt.gain)
 }
 
-// How the courses of one of the groupings are shared out on one day.
-data Arrangement { way: Int, on: Day, fills: Fills, progress: List<Int>, is_best: Bool }
+// How the courses of one of the groupings are shared out on one day. `ties` has each grouping that
+// gets as far, including this one.
+data Arrangement {
+  way: Int,
+  on: Day,
+  fills: Fills,
+  progress: List<Int>,
+  is_best: Bool,
+  ties: List<Int> = [],
+}
 
-fn Choices.arrange_on(self, on: Day, edit budget: Budget) -> Arrangement {
+fn Choices.arrange_on(self, on: Day, ways: [Int], edit budget: Budget) -> Arrangement {
   claim result.on == on
 
   var each_way = List<Arrangement>()
-  for way, courses in @groupings.ways {
-    gains = courses.map(course => List.filled_by(@needs.size, requirement => {
+  for way in ways {
+    gains = @groupings.ways[way].map(course => List.filled_by(@needs.size, requirement => {
       @best_attempt(course, requirement, on)?.gain else 0
     }))
 
@@ -312,7 +321,12 @@ fn Choices.arrange_on(self, on: Day, edit budget: Budget) -> Arrangement {
   }
 
   best = each_way.max_by(one => one.progress[..]) else panic("there's always a grouping")
-  Arrangement { ..best, on, is_best: @groupings.is_all and each_way.all(one => one.is_best) }
+  Arrangement {
+    ..best,
+    on,
+    is_best: @groupings.is_all and each_way.all(one => one.is_best),
+    ties: each_way.filter(one => one.progress == best.progress).map(one => one.way),
+  }
 }
 
 // Gives each requirement that's short the courses that would help it, if they're unused or fill a
