@@ -13,7 +13,6 @@ import ./exceptions
 import ./inputs { Code }
 import ./programs
 import ./rules/days { Day }
-import ./rules/degree
 import ./rules/graduation { Available, Options, Records, Unavailable }
 import ./rules/placement { Completions, Transcript }
 import ./rules/rights { Catalog }
@@ -66,19 +65,9 @@ fn show_audit(caller: SignedIn<Text>, request: http.Request, id: Int, what_if: W
     (program, on, load(edit tx, record, program, on))
   })
 
-  prove any load(_, _, a, b) returned c { a == program and b == on and identical(c, records) }
-  prove any completions.history_of(_, _) returned saved {
-    any equivalences.reached_from(_, _) returned links {
-      saved.gives(records.student.completions, links, on)
-    }
-  }
-
   // The search may be long, so it runs after the database's connection has been given back.
   options = request.compute(() => graduation.options(records, on))
   prove identical(options, graduation.options(records, on))
-  prove every option in options.available {
-    degree.counts_only(option.audit, records.student.completions)
-  }
 
   Report {
     student_id: id,

@@ -107,17 +107,18 @@ spec fn are_left_to_take(
   }
 }
 
-// For claims. `progress_holds_until` is the first of the last days of the courses that are counted.
-spec fn holds_until_first_expiry(audit: Audit) -> Bool {
-  until = audit.progress_holds_until
-  none_ends_sooner = every line in audit.requirements {
+// For claims. It's the first of the last days of the courses that are counted, if any has one.
+spec fn is_first_expiry(until: Day?, lines: [Line]) -> Bool {
+  opaque
+
+  none_ends_sooner = every line in lines {
     every fit in line.courses {
       if fit.counts_until is some(last_day) { until is some(day) and day <= last_day }
     }
   }
 
   none_ends_sooner
-    and (until is none or any line in audit.requirements {
+    and (until is none or any line in lines {
       any fit in line.courses { fit.counts_until == until }
     })
 }
@@ -225,7 +226,7 @@ pub spec fn is_sound(
     and (every at, line in lines { shows_options(line, requirements[at], student, on) })
     and share_no_course(lines)
     and audit.is_complete == (every line in lines { line.remaining.units() == 0 })
-    and holds_until_first_expiry(audit)
+    and is_first_expiry(audit.progress_holds_until, lines)
     and counts_no_retake(lines, requirements, student)
     and misspends_no_course(lines, requirements, student, on)
     and shows_unused(audit, student)
@@ -239,7 +240,7 @@ pub fn audit(requirements: [Requirement], student: Transcript, on: Day) -> Audit
   claim every at, line in result.requirements { shows_expired(line, requirements[at], student, on) }
   claim every at, line in result.requirements { shows_options(line, requirements[at], student, on) }
   claim result.is_complete == every line in result.requirements { line.remaining.units() == 0 }
-  claim holds_until_first_expiry(result)
+  claim is_first_expiry(result.progress_holds_until, result.requirements)
   claim counts_no_retake(result.requirements, requirements, student)
   claim misspends_no_course(result.requirements, requirements, student, on)
   claim shows_unused(result, student)
@@ -261,9 +262,7 @@ pub fn audit(requirements: [Requirement], student: Transcript, on: Day) -> Audit
   unused = student.completions.filter(taken => not placed.requirement_of.has(taken.id))
   Audit {
     is_complete: lines.all(line => line.remaining.units() == 0),
-    progress_holds_until: lines
-      .flat_map(line => line.courses.filter_map(fit => fit.counts_until))
-      .min(),
+    progress_holds_until: first_expiry(lines),
     is_best_match: placed.is_best,
     requirements: lines,
     unused: unused.map(taken => Unused {
@@ -273,6 +272,12 @@ pub fn audit(requirements: [Requirement], student: Transcript, on: Day) -> Audit
       credits: taken.credits,
     }),
   }
+}
+
+fn first_expiry(lines: [Line]) -> Day? {
+  claim is_first_expiry(result, lines)
+
+  lines.flat_map(line => line.courses.filter_map(fit => fit.counts_until)).min()
 }
 
 spec fn takes_only_what_counts(

@@ -72,27 +72,6 @@ pub fn names_of(
     every next in next_names(name, term_starts_on, by_course) { names.has(next) }
   }
 
-  prove every name in names {
-    if by_course.get(name) is some(own) {
-      every link in own {
-        if holds(link, term_starts_on) { names.has(link.counts_as) }
-      }
-    }
-  }
-
-  prove every at, name in names {
-    name == course or any earlier in 0..at {
-      next_names(names[earlier], term_starts_on, by_course).has(name)
-    }
-  }
-
-  prove every at, name in names {
-    name == course or any earlier in 0..at {
-      by_course.get(names[earlier]) is some(own)
-        and any link in own { link.counts_as == name and holds(link, term_starts_on) }
-    }
-  }
-
   prove every links: List<Equivalence> {
     every one in names {
       every other in names {

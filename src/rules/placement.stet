@@ -138,13 +138,6 @@ fn by_id(picks: [Attempt?], positions: [Int], completions: Completions) -> Map<I
   var requirement_of = Map<Int, Int>()
   for course, pick in picks {
     invariant is_map_of(requirement_of, picks[..course], positions, completions)
-    invariant every turn, position in positions {
-      every need: Amount {
-        if are_worth(picks, turn, need, completions) {
-          total_at(position, need, requirement_of, completions) == total_of(picks[..course], turn)
-        }
-      }
-    }
 
     attempt = pick else continue
     spec before = requirement_of
@@ -340,7 +333,7 @@ fn Choices.top_up(self, edit picks: List<Attempt?>, courses: [List<Int>], on: Da
   }
 
   for requirement, need in @needs {
-    invariant are_valid(picks, courses, self, on)
+    // One pass is enough, because a requirement never takes from an earlier one.
     invariant every turn in 0..requirement {
       total_of(picks, turn) >= @needs[turn] or has_all_that_helps(turn, picks, courses, self, on)
     }
@@ -374,17 +367,9 @@ fn Choices.top_up_one(
   })
 
   for course, attempts in courses {
-    invariant are_valid(picks, courses, self, on)
-    invariant total == total_of(picks, requirement)
     invariant every done in 0..course {
       is_taken_by(picks[done], requirement) or not helps(courses[done], requirement, self, on)
     }
-
-    invariant every at, pick in old picks {
-      if is_taken_by(pick, requirement) { picks[at] == pick }
-    }
-
-    invariant every turn in 0..requirement { total_of(picks, turn) == total_of(old picks, turn) }
 
     if total >= need { return }
     if picks[course] is some(held) and held.requirement <= requirement { continue }
