@@ -36,6 +36,7 @@ data Report is Json {
 
 fn show_audit(caller: SignedIn<Text>, request: http.Request, id: Int, what_if: WhatIf) -> Report {
   claim before access.open_record(_, _, opened) { opened == id }
+  claim if succeeds and what_if.on is some(day) { result.on == day }
 
   // The reply is what the rules give for the records, under the program and on the day that it
   // names.
@@ -51,6 +52,7 @@ fn show_audit(caller: SignedIn<Text>, request: http.Request, id: Int, what_if: W
     }
   }
 
+  // Each course that it counts has the credits of its term, by the rows that were read.
   claim if succeeds {
     any completions.history_of(_, _) returned saved {
       every option in result.available { saved.has_credits_of(option.audit, result.on) }
@@ -85,6 +87,14 @@ fn load(edit tx: Tx, record: Record, program: Str, on: Day) -> Records {
         saved.gives(result.student.completions, links, on)
       }
     }
+  }
+
+  claim if succeeds {
+    (any enrollment.calendar_of(_, _) returned terms { terms == result.terms })
+      and (any courses.repeatable(_) returned codes { identical(codes, result.student.repeatable) })
+      and any exceptions.exceptions_in(_, _, asked) returned found {
+        asked == program and found == result.student.exceptions
+      }
   }
 
   // To save time only some catalogs' requirements are loaded, but never too few.
