@@ -59,6 +59,14 @@ test "only a registrar hands out tokens, and one that's replaced or revoked stop
   })
 }
 
+test "the first registrar's token is a setting, so it isn't said to be replaced or revoked" {
+  with_server(() => {
+    expect registrar().post("/accounts/1/token", "").status() == 409
+    expect registrar().delete("/accounts/1/token").text_at("code") == "token_is_a_setting"
+    expect registrar().get("/accounts").status() == 200
+  })
+}
+
 fn with_university(scene: fn()) {
   with_server(() => {
     catalogs.add(2024)
