@@ -1,6 +1,7 @@
 // These tests run the real server beside an empty database, on a simulated network and clock.
 import json
 import keys { FakeKeys }
+import random
 import server/access_test { Customer }
 import server/db { Schema }
 import server/scenarios { TestClient, anonymous, as_user }
@@ -64,6 +65,35 @@ test "the first registrar's token is a setting, so it isn't said to be replaced 
     expect registrar().post("/accounts/1/token", "").status() == 409
     expect registrar().delete("/accounts/1/token").text_at("code") == "token_is_a_setting"
     expect registrar().get("/accounts").status() == 200
+  })
+}
+
+test "a token works just until a reply says that its account's was replaced or revoked" (
+  seed: u32,
+) {
+  with_server(() => {
+    clerk = add_person("clerk", "registrar").client
+    first = Person { id: 1, client: registrar() }
+    people = [first] + Role.all.map(role => add_person(role.name, role.name))
+    var working = copy people, ended = List<Person>(), rng = random.new(seed)
+    for _ in 0..8 {
+      id = people[rng.below(people.size)].id
+      path = "/accounts/{id}/token"
+      reply = if rng.below(2) == 0 { clerk.post(path, "") } else { clerk.delete(path) }
+      is_done = reply.status() is 201 | 204
+      expect is_done or id == first.id
+      if is_done {
+        ended.append(working.filter(holder => holder.id == id))
+        working.retain(holder => holder.id != id)
+      }
+
+      if reply.status() == 201 {
+        working.push(Person { id, client: with_token("holder", reply.text_at("token")) })
+      }
+
+      for holder in working { expect holder.client.get("/terms").status() == 200 }
+      for holder in ended { expect holder.client.get("/terms").status() == 401 }
+    }
   })
 }
 
