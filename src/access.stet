@@ -25,7 +25,7 @@ fn account_id(caller: SignedIn<Text>) -> Int {
 }
 
 // The first migration adds this account, which is a registrar's.
-const admin_id: Str = "1"
+pub const admin_id = 1
 
 data TokenOwner is Row { id: Int, role: Role }
 
@@ -36,7 +36,7 @@ pub fn sign_in(request: http.SignInRequest, admin_token: keys.Key) -> auth.SignI
   }
 
   if proof is not none {
-    return auth.by_proof_lookup(proof, _ => :found(copy admin_id, Int(Role.registrar)))
+    return auth.by_proof_lookup(proof, _ => :found("{admin_id}", Int(Role.registrar)))
   }
 
   auth.by_hash(request.bearer(), hash => {

@@ -1,4 +1,5 @@
 // The registrar adds accounts, and hands out their tokens.
+import error
 import json { Json }
 import sql { Row }
 import server/auth
@@ -36,6 +37,7 @@ fn add_account(registrar: Registrar, edit tx: Tx, new: NewAccount) -> Created<Ad
 
 // The account's last token stops working.
 fn replace_token(registrar: Registrar, edit tx: Tx, id: Int) -> http.Response {
+  check_token_is_stored(id)
   token = auth.new_token()
   tx.must_change(
     "update {access.accounts(registrar)} set token_hash = {token.hash} where id = {id}"
@@ -44,5 +46,13 @@ fn replace_token(registrar: Registrar, edit tx: Tx, id: Int) -> http.Response {
 }
 
 fn revoke_token(registrar: Registrar, edit tx: Tx, id: Int) {
+  check_token_is_stored(id)
   tx.must_change("update {access.accounts(registrar)} set token_hash = null where id = {id}")
+}
+
+// No request can end the admin's token, so none may be told that it has.
+fn check_token_is_stored(id: Int) {
+  if id == access.admin_id {
+    fail error.conflict("change ADMIN_TOKEN to replace that token", code: "token_is_a_setting")
+  }
 }

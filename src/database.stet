@@ -173,5 +173,15 @@ pub Migrations is db.Schema {
             and credit_change.effective_on <= term.starts_on)
         """,
     ),
+
+    // The admin's only token is ADMIN_TOKEN, so that changing it shuts everyone else out.
+    db.step(
+      "admin_has_no_stored_token",
+      """
+        update account set token_hash = null where id = 1;
+        alter table account
+          add constraint admin_has_no_stored_token check (id <> 1 or token_hash is null)
+        """,
+    ),
   ]
 }

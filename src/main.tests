@@ -2,6 +2,7 @@
 import json
 import keys { FakeKeys }
 import random
+import sql
 import server/access_test { Customer }
 import server/db { Schema }
 import server/scenarios { TestClient, anonymous, as_user }
@@ -94,6 +95,20 @@ test "a token works just until a reply says that its account's was replaced or r
       for holder in working { expect holder.client.get("/terms").status() == 200 }
       for holder in ended { expect holder.client.get("/terms").status() == 401 }
     }
+  })
+}
+
+test "an upgrade ends a token that was stored for the first registrar, and no other" {
+  steps = database.Migrations.steps
+  old_rows: List<Sql> = [
+    "update account set token_hash = sha256('a token from an older build') where id = 1",
+    "insert into account (name, role, token_hash) values ('clerk', 'registrar', sha256('a token that is kept'))",
+  ]
+
+  test_db.run(main, steps[..14], inserts: old_rows, scene: () => {
+    expect with_token("holder", "a token from an older build").get("/accounts").status() == 401
+    expect with_token("clerk", "a token that is kept").get("/accounts").status() == 200
+    expect registrar().get("/accounts").status() == 200
   })
 }
 
