@@ -6,6 +6,7 @@ from concurrent.futures import ThreadPoolExecutor
 TOKEN = "a token for this script only"
 COURSES, COMPLETIONS, REQUIREMENTS, EXCEPTIONS = 1000, 300, 100, 200
 YEARS = range(2014, 2020)
+EARLIER_YEARS = range(1980, 2010)
 
 
 def call(method, path, body=None, token=TOKEN, status=(200, 201, 204)):
@@ -115,6 +116,31 @@ def check_merged(report, merged):
         assert not any(whole in counted and halves & counted for whole, halves in merged)
 
 
+def add_wide_program():
+    """Adds catalogs whose time limits all run together, where each requirement lists every course."""
+    codes = [f"C{number}" for number in range(COURSES)]
+    line = {"title": "A requirement", "need": {"credits": 30}, "courses": codes}
+    program = [{"code": f"r{number}", **line} for number in range(REQUIREMENTS)]
+    for year in EARLIER_YEARS:
+        dates = {"starts_on": f"{year}-01-01", "ends_on": f"{year}-12-31"}
+        call("PUT", f"/catalogs/{year}", {**dates, "usable_until": "2010-12-31"})
+        call("PUT", f"/terms/{year}", {**dates, "is_required": True})
+        call("PUT", f"/catalogs/{year}/programs/WIDE", {"requirements": program})
+
+
+def audit_wide(years):
+    """A student who was enrolled in these years, and has passed nothing, is offered every course."""
+    student = "/students/%d" % call("POST", "/accounts", {"name": "Bo", "role": "student"})["id"]
+    call("PUT", student, {"program": "WIDE"})
+    for year in years:
+        call("PUT", f"{student}/enrollment/{year}", {"status": "enrolled"})
+
+    available = call("GET", f"{student}/audit?on=2010-01-01")["available"]
+    assert [option["catalog"] for option in available] == list(years)
+    for option in available:
+        assert [len(line["options"]) for line in option["audit"]["requirements"]] == [COURSES] * REQUIREMENTS
+
+
 def check(report):
     assert [option["catalog"] for option in report["available"]] == list(YEARS)
     for option in report["available"]:
@@ -153,6 +179,9 @@ try:
     print(f"with the most groupings it took {time.monotonic() - started:.1f} s")
     check(report)
     check_merged(report, merged)
+
+    add_wide_program()
+    audit_wide(EARLIER_YEARS[-1:])
 finally:
     server.terminate()
     server.wait()
