@@ -108,6 +108,17 @@ fn load(edit tx: Tx, record: Record, program: Str, on: Day) -> Records {
     }
   }
 
+  // Nor too many, or the catalogs that a student doesn't have could use up their audit's limits.
+  claim if succeeds {
+    any programs.requirements_of(_, _, years) returned found {
+      identical(found, result.requirements) and every year in years {
+        any catalog in result.catalogs {
+          catalog.year == year and rights.may_use(catalog, result.terms, on)
+        }
+      }
+    }
+  }
+
   catalogs = tx.all<Catalog>("select * from {access.catalogs()} order by starts_on")
   current = catalogs.filter(catalog => catalog.starts_on <= on <= catalog.usable_until)
   Records {
