@@ -97,7 +97,7 @@ fn load(edit tx: Tx, record: Record, program: Str, on: Day) -> Records {
       }
   }
 
-  // To save time only some catalogs' requirements are loaded, but never too few.
+  // It loads the requirements of each catalog that the student may use.
   claim if succeeds {
     any programs.requirements_of(_, asked, years) returned found {
       asked == program
@@ -108,7 +108,7 @@ fn load(edit tx: Tx, record: Record, program: Str, on: Day) -> Records {
     }
   }
 
-  // Nor too many, or the catalogs that a student doesn't have could use up their audit's limits.
+  // It loads no others, which could use up the request's time and memory.
   claim if succeeds {
     any programs.requirements_of(_, _, years) returned found {
       identical(found, result.requirements) and every year in years {
@@ -120,11 +120,15 @@ fn load(edit tx: Tx, record: Record, program: Str, on: Day) -> Records {
   }
 
   catalogs = tx.all<Catalog>("select * from {access.catalogs()} order by starts_on")
-  current = catalogs.filter(catalog => catalog.starts_on <= on <= catalog.usable_until)
+  terms = enrollment.calendar_of(edit tx, record)
+  usable = catalogs.filter(catalog => {
+    rights.right_to(catalog, terms, on) is some(right) and on <= right.last_day
+  })
+
   Records {
-    terms: enrollment.calendar_of(edit tx, record),
+    terms,
     catalogs,
-    requirements: programs.requirements_of(edit tx, program, current.map(catalog => catalog.year)),
+    requirements: programs.requirements_of(edit tx, program, usable.map(catalog => catalog.year)),
     student: Transcript {
       completions: load_completions(edit tx, record, on),
       exceptions: exceptions.exceptions_in(edit tx, record, program),
