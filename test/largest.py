@@ -182,6 +182,7 @@ try:
 
     add_wide_program()
     audit_wide(EARLIER_YEARS[-1:])
+    audit_wide(EARLIER_YEARS[-12:])
 finally:
     server.terminate()
     server.wait()
