@@ -1,5 +1,5 @@
 // The audit. Nothing of it is stored: it's worked out from the records each time it's asked for.
-import json { Json }
+import json { Json, RawJson }
 import server/db { Tx }
 import server/http { SignedIn }
 import server/verbs { Verbs }
@@ -16,9 +16,11 @@ import ./rules/days { Day }
 import ./rules/graduation { Available, Options, Records, Unavailable }
 import ./rules/placement { Completions, Transcript }
 import ./rules/rights { Catalog }
+import ./rules/degree
 
 pub fn add_routes(edit router: http.Router<Text>) {
-  router.with(http.Options { slow: :finish }, slow => {
+  // With a time limit of its own, an audit isn't stopped for the CPU time that it has used in all.
+  router.with(http.Options { time_limit: 30s }, slow => {
     slow.read("GET /students/:id/audit", show_audit)
   })
 }
@@ -34,28 +36,42 @@ data Report is Json {
   unavailable: List<Unavailable>,
 }
 
-fn show_audit(caller: SignedIn<Text>, request: http.Request, id: Int, what_if: WhatIf) -> Report {
-  claim before access.open_record(_, _, opened) { opened == id }
-  claim if succeeds and what_if.on is some(day) { result.on == day }
+fn Report.new(student_id: Int, program: Str, on: Day, records: Records) -> Report {
+  claim result.student_id == student_id and result.program == program and result.on == on
+  claim identical(
+    Options { available: result.available, unavailable: result.unavailable },
+    graduation.options(records, on),
+  )
 
-  // The reply is what the rules give for the records, under the program and on the day that it
-  // names.
+  claim every option in result.available {
+    degree.counts_only(option.audit, records.student.completions)
+  }
+
+  Options { available, unavailable } = graduation.options(records, on)
+  Report { student_id, program, on, available, unavailable }
+}
+
+fn show_audit(caller: SignedIn<Text>, request: http.Request, id: Int, what_if: WhatIf) -> RawJson {
+  claim before access.open_record(_, _, opened) { opened == id }
+
+  // The reply is the report on the records, under the program and on the day that were asked for.
   claim if succeeds {
     any load(_, _, program, on) returned records {
-      program == result.program
-        and on == result.on
-        and result.student_id == id
-        and identical(
-          Options { available: result.available, unavailable: result.unavailable },
-          graduation.options(records, on),
-        )
+      identical(result, json.encode_raw(Report(id, program, on, records)))
+        and (if what_if.on is some(day) { on == day })
+        and (if what_if.program is some(other) { program == other })
     }
   }
 
   // Each course that it counts has the credits of its term, by the rows that were read.
   claim if succeeds {
-    any completions.history_of(_, _) returned saved {
-      every option in result.available { saved.has_credits_of(option.audit, result.on) }
+    any load(_, _, program, on) returned records {
+      if Report(id, program, on, records) returns report {
+        identical(result, json.encode_raw(report))
+          and any completions.history_of(_, _) returned saved {
+            every option in report.available { saved.has_credits_of(option.audit, on) }
+          }
+      }
     }
   }
 
@@ -67,17 +83,12 @@ fn show_audit(caller: SignedIn<Text>, request: http.Request, id: Int, what_if: W
     (program, on, load(edit tx, record, program, on))
   })
 
-  // The search may be long, so it runs after the database's connection has been given back.
-  options = request.compute(() => graduation.options(records, on))
-  prove identical(options, graduation.options(records, on))
+  // The search may be long and the report large, so both are done where they hold up no other
+  // request, and after the database's connection has been given back.
+  reply = request.compute(() => json.encode_raw(Report(id, program, on, records)))
+  prove identical(reply, json.encode_raw(Report(id, program, on, records)))
 
-  Report {
-    student_id: id,
-    program,
-    on,
-    available: options.available,
-    unavailable: options.unavailable,
-  }
+  reply
 }
 
 fn load(edit tx: Tx, record: Record, program: Str, on: Day) -> Records {

@@ -82,7 +82,7 @@ fn approve(caller: SignedIn<Text>, edit tx: Tx, id: Int, new: NewException) -> C
 }
 
 fn check_makes_sense(edit tx: Tx, program: Str, new: NewException) {
-  requirements = programs.requirements_of(edit tx, program, [new.catalog])
+  requirements = programs.requirements_in(edit tx, program, new.catalog)
   found = requirements.find_where(each => each.code == new.requirement)
   at = error.check_field("requirement", found, "isn't in the student's program in that catalog")
 

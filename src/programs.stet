@@ -42,11 +42,17 @@ data Stored is Row {
   max_age_years: Years?,
 }
 
-// A program's requirements in each of these catalogs, in the order that they're shown.
+// A program's requirements in each of these catalogs. Each has a statement of its own, because a
+// request is stopped if it works for long without a wait, as it would on several large programs.
 pub fn requirements_of(edit tx: Tx, program: Str, years: [Int]) -> List<Requirement> {
+  years.flat_map(year => requirements_in(edit tx, program, year))
+}
+
+// They're in the order that they're shown.
+pub fn requirements_in(edit tx: Tx, program: Str, year: Int) -> List<Requirement> {
   rows = tx.all<Stored>("""
-    select * from {access.requirements()} where program = {program} and catalog = any({years})
-    order by catalog, position
+    select * from {access.requirements()} where program = {program} and catalog = {year}
+    order by position
     """)
 
   rows.map(row => Requirement {
@@ -74,7 +80,7 @@ data RequirementView is Json {
 }
 
 fn show_program(_: SignedIn<Text>, edit tx: Tx, year: Year, program: Code) -> ProgramView {
-  requirements = requirements_of(edit tx, program, [year])
+  requirements = requirements_in(edit tx, program, year)
   if requirements.is_empty() { fail error.not_found() }
   ProgramView {
     requirements: requirements.map(each => RequirementView {
