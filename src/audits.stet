@@ -13,10 +13,10 @@ import ./exceptions
 import ./inputs { Code }
 import ./programs
 import ./rules/days { Day }
+import ./rules/degree
 import ./rules/graduation { Available, Options, Records, Unavailable }
 import ./rules/placement { Completions, Transcript }
 import ./rules/rights { Catalog }
-import ./rules/degree
 
 pub fn add_routes(edit router: http.Router<Text>) {
   // With a time limit of its own, an audit isn't stopped for the CPU time that it has used in all.
