@@ -1,7 +1,12 @@
 # Notes
 
 ## Open questions about the spec
-- **Is a list of one course's old and new numbers a choice?** Here it is, since a list's different courses are its different codes, and equivalences are dated and may go one way. To have it filled first, the registrar lists one number, and the other still counts.
+- **Are two different courses one, if both count as a third that the program lists?** Here they are. Say that PHYS and CHEM are both required, both count as SCI, and an elective lists SCI. A student who has passed both is told that they lack CHEM, with nothing left to take, until an adviser waives it. In the same way, after A and B are merged into C, only one of them earns credit in a catalog that lists C. The alternative is to let both count unless one counts as the other, but then two versions of one course could each earn credit.
+- **May a repeatable course meet a requirement for all of a list by itself?** Here it may. A need of 2 courses from BAND and THEORY is complete after BAND twice, with no THEORY. To require both, the registrar gives each a requirement. The alternative is to count each listed course once in such a requirement.
+- **Should the search run longer before it tells a student that something remains?** Here it stops after about 0.15 s for each catalog, and says so. In made-up degrees of 42 courses with no spare credit, where 14 lists in credits each took 15% of all courses, 18 of 30 finished degrees were shown as open. With 10 such lists none was. The alternative is a slower audit, which would still sometimes stop.
+- **Should an exception follow a renumbering?** Here it names the code that the course was taken under. So an extension for the new number is accepted, and does nothing for a student who took the old one. The alternative is to follow equivalences, or to refuse a course that the student hasn't completed.
+- **May a registrar act as an adviser?** Here a registrar can hand out a new token for any adviser's account, and approve exceptions with it in that adviser's name. The adviser's own token then stops working. The alternative is to have people sign in through the university's own system.
+- **Is a list of one course's old and new numbers a choice?** Here it is, since a list's different courses are its different codes, and equivalences are dated and may go one way. So an earlier choice can take the course, and leave that list short with no options. To have it filled first, the registrar lists one number, and the other still counts.
 
 ## Rules that must always hold
 1. I'm never audited under a catalog that I lost through an unapproved break, and approved leave never costs me one.
@@ -36,4 +41,5 @@
 - The registrar may correct a catalog or a program at any time, and audits follow. A requirement that has an exception can't be removed.
 - An audit for another day uses today's records and exceptions, without the courses that end after that day.
 - The ids of completed courses and exceptions are random numbers of up to 15 digits, so that they say nothing of other students. Older rows keep the ids that they had.
+- An audit may use 256 MiB and 30 s. That's enough for a student who holds 15 catalogs with a program of 1 MB in each. With 20 it's a 507.
 - A student can have 300 completed courses and 200 exceptions, and a program 100 requirements. Credits have two decimal places, and dates are in the years 1900 to 2999.
