@@ -300,6 +300,106 @@ test "a course that stands for two others doesn't make those two count as one" {
   })
 }
 
+// A requirement that's named for a course, and needs just that course.
+fn only(course: Str) -> Text { listing(course.lower_ascii(), :courses(1), [course]) }
+
+fn unused(report: Reply) -> Text {
+  path = "available.0.audit.unused"
+  List.filled_by(report.int_at("{path}.size"), at => report.text_at("{path}.{at}.course")).join(",")
+}
+
+const science: Text = listing("science", :courses(1), ["SCI", "BIO"])
+
+// PHYS and CHEM each count as SCI, and the student passed both.
+fn set_up_sciences(requirements: [Str]) -> (Person, Person) {
+  for code in ["PHYS", "CHEM", "SCI", "BIO", "GEO"] { courses.add(code) }
+  for code in ["PHYS", "CHEM"] { equivalences.add(code, counts_as: "SCI") }
+  set_up_degree(requirements, passed: ["PHYS", "CHEM"])
+}
+
+test "two required courses both count, though each counts as one that an elective lists" {
+  with_server(() => {
+    (ann, _) = set_up_sciences([only("PHYS"), only("CHEM"), science])
+    expect lines(audit(ann)) == [
+      `phys has [PHYS], lacks {"courses":0} of []`,
+      `chem has [CHEM], lacks {"courses":0} of []`,
+      `science has [], lacks {"courses":1} of ["SCI","BIO"]`,
+    ]
+
+    expect completions.put(ann.id, "2024SP", "BIO").status() == 204
+    expect summary(audit(ann)) == "2023 done"
+  })
+}
+
+test "a course whose requirement is waived counts as what it leads to" {
+  with_server(() => {
+    (ann, ada) = set_up_sciences([only("PHYS"), only("CHEM"), science])
+    expect exceptions.send(ada.client, ann.id, 2023, "phys", exceptions.waiver).status() == 201
+    report = audit(ann)
+    expect lines(report) == [
+      `phys has [], lacks {"courses":0} of []`,
+      `chem has [CHEM], lacks {"courses":0} of []`,
+      `science has [PHYS], lacks {"courses":0} of []`,
+    ]
+
+    expect report.text_at("available.0.audit.requirements.2.courses.0.counts_as") == "SCI"
+    expect summary(report) == "2023 done"
+  })
+}
+
+test "two courses that aren't required, and count as one that's listed, count once" {
+  with_server(() => {
+    (ann, _) = set_up_sciences([listing("science", :courses(2), ["SCI", "BIO", "GEO"])])
+    report = audit(ann)
+    (spare, held) = if unused(report) == "PHYS" { ("PHYS", "CHEM") } else { ("CHEM", "PHYS") }
+    expect unused(report) == spare
+    expect lines(report) == ["science has [{held}], " + `lacks {"courses":1} of ["BIO","GEO"]`]
+  })
+}
+
+// HON counts as ADV, which counts as INTRO.
+fn set_up_levels(requirements: [Str], passed: [Str]) -> Person {
+  for code in ["HON", "ADV", "ADV2", "INTRO", "LOGIC"] { courses.add(code) }
+  equivalences.add("ADV", counts_as: "INTRO")
+  equivalences.add("HON", counts_as: "ADV")
+  set_up_degree(requirements, passed).0
+}
+
+const lower: Text = listing("lower", :courses(2), ["INTRO", "LOGIC"])
+
+test "a required course doesn't stand in for one that it leads to one way" {
+  with_server(() => {
+    advanced: Str = each("ADV", "HON")
+    ann = set_up_levels([lower, only("ADV")], passed: [advanced])
+    adv = "adv has [{advanced}], " + `lacks {"courses":0} of []`
+    expect lines(audit(ann)) == [`lower has [], lacks {"courses":2} of ["INTRO","LOGIC"]`, adv]
+
+    expect completions.put(ann.id, "2024SP", "INTRO").status() == 204
+    expect lines(audit(ann)) == [`lower has [INTRO], lacks {"courses":1} of ["LOGIC"]`, adv]
+
+    expect completions.put(ann.id, "2024SP", "LOGIC").status() == 204
+    expect summary(audit(ann)) == "2023 done"
+  })
+}
+
+test "a required course that's taken again after it's renumbered still counts once" {
+  with_server(() => {
+    free = programs.free.replace("4", "3")
+    ann = set_up_levels([only("INTRO"), only("ADV2"), free], passed: ["INTRO", "ADV"])
+    expect equivalences.renumber("ADV", "ADV2", "2025-08-01").status() == 201
+    enrollment.add_academic_year(2025)
+    for term in ["2025FA", "2026SP"] { expect enrollment.put(ann.id, term).status() == 204 }
+    expect completions.put(ann.id, "2025FA", "ADV2").status() == 204
+
+    report = audit(ann)
+    (spare, held) = if unused(report) == "ADV" { ("ADV", "ADV2") } else { ("ADV2", "ADV") }
+    expect unused(report) == spare
+    expect lines(report)[0] == `intro has [INTRO], lacks {"courses":0} of []`
+    expect lines(report)[1] == "adv2 has [{held}], " + `lacks {"courses":0} of []`
+    expect report.json_at("available.0.audit.requirements.2.remaining") == `{"credits":3.00}`
+  })
+}
+
 // A plain model of the saved records, for what no proof sees: which rows the statements save and
 // load. Students, terms and courses are known by their positions.
 data Taken { student: Int, term: Int, course: Int }

@@ -9,6 +9,11 @@ pub fn renumber(old_code: Str, new_code: Str, effective_on: Str) -> Reply {
   registrar().post("/renumberings", body.put("effective_on", effective_on).finish())
 }
 
+pub fn add(course: Str, counts_as: Str) {
+  body = json.object().put("course", course).put("counts_as", counts_as)
+  expect registrar().post("/equivalences", body.finish()).status() == 201
+}
+
 test "a renumbering is an equivalence each way, and either can be deleted" {
   with_server(() => {
     for code in ["A", "B", "C"] { courses.add(code) }
