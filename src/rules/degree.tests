@@ -2,7 +2,7 @@ import random
 import ./credit { Years }
 import ./days { day }
 import ./placement { transcript }
-import ./requirement { Completion, approved, completed, needing }
+import ./requirement { Completion, Exception, approved, completed, needing }
 
 const today = day("2027-03-01")
 
@@ -31,7 +31,7 @@ test "a waiver completes a requirement" {
 
 // A plain model, written from README.md. Each course is one letter, and may be taken several times.
 // A need with no letters takes any course.
-data ModelNeed {
+pub data ModelNeed {
   letters: List<Str>,
   in_credits: Bool,
   amount: Int,
@@ -41,10 +41,14 @@ data ModelNeed {
   extension: (Str, Int)? = none,  // A letter, and the year until which it counts.
 }
 
-data ModelCourse { letter: Str, credits: Int, year: Int, equivalents: List<Str> = [] }
+pub data ModelCourse { letter: Str, credits: Int, year: Int, equivalents: List<Str> = [] }
 
 fn ModelCourse.counts_as(self, letter: Str) -> Bool {
   letter == @letter or @equivalents.has(letter)
+}
+
+pub fn ModelNeed.leaves_no_choice(self) -> Bool {
+  @letters.size == 1 or (not @letters.is_empty() and not @in_credits and @amount >= @letters.size)
 }
 
 fn ModelNeed.accepts(self, course: ModelCourse, year: Int) -> Bool {
@@ -68,7 +72,7 @@ fn model_order(needs: [ModelNeed]) -> List<Int> {
   for at, need in needs {
     if need.letters.is_empty() {
       any_course.push(at)
-    } else if need.letters.size == 1 or (not need.in_credits and need.amount >= need.letters.size) {
+    } else if need.leaves_no_choice() {
       no_choice.push(at)
     } else {
       other_lists.push(at)
@@ -100,7 +104,7 @@ fn least_remaining(
   best
 }
 
-const letters: List<Str> = ["A", "B", "C", "D", "E"]
+pub const letters: List<Str> = ["A", "B", "C", "D", "E"]
 
 // Half have a long list, and the others have up to two letters. Nobody takes Z.
 fn draw_need(edit rng: random.Rng) -> ModelNeed {
@@ -115,31 +119,53 @@ fn draw_need(edit rng: random.Rng) -> ModelNeed {
   ModelNeed { letters: listed, in_credits, amount, years: Years.of(rng.below(5)) }
 }
 
-fn draw_course(edit rng: random.Rng) -> ModelCourse {
+pub fn draw_course(edit rng: random.Rng) -> ModelCourse {
   ModelCourse { letter: letters[rng.below(5)], credits: rng.below(5), year: 2023 + rng.below(5) }
 }
 
-fn real_audit(needs: [ModelNeed], courses: [ModelCourse], repeatable: [Str]) -> Audit {
-  var requirements = List<Requirement>(), student = transcript([])
-  for at, need in needs {
-    code = "r{at}"
+pub fn draw_need_with_exceptions(edit rng: random.Rng) -> ModelNeed {
+  var need = draw_need(edit rng)
+  need.is_waived = rng.below(8) == 0
+  if rng.below(3) == 0 { need.substitute = letters[rng.below(5)] }
+  if rng.below(3) == 0 {
+    need.extension = (letters[rng.below(5)], 2026 + rng.below(6))
+  }
+
+  need
+}
+
+pub fn real_requirements(needs: [ModelNeed]) -> List<Requirement> {
+  List.filled_by(needs.size, at => {
+    need = needs[at]
     amount: Amount = if need.in_credits {
       :credits(Credits(need.amount))
     } else {
       :courses(need.amount)
     }
 
-    requirements.push(needing(code, amount, need.letters, need.years))
-    if need.is_waived { student.exceptions.push(approved(:waiver, code)) }
+    needing("r{at}", amount, need.letters, need.years)
+  })
+}
+
+pub fn real_exceptions(needs: [ModelNeed]) -> List<Exception> {
+  var exceptions = List<Exception>()
+  for at, need in needs {
+    code = "r{at}"
+    if need.is_waived { exceptions.push(approved(:waiver, code)) }
     if need.substitute is some(letter) {
-      student.exceptions.push(approved(:substitution, code, Text(letter)))
+      exceptions.push(approved(:substitution, code, Text(letter)))
     }
 
     if need.extension is some((letter, until)) {
-      student.exceptions.push(approved(:extension, code, Text(letter), day("{until}-03-01")))
+      exceptions.push(approved(:extension, code, Text(letter), day("{until}-03-01")))
     }
   }
 
+  exceptions
+}
+
+fn real_audit(needs: [ModelNeed], courses: [ModelCourse], repeatable: [Str]) -> Audit {
+  var student = transcript([], real_exceptions(needs))
   student.repeatable.extend(repeatable.map(letter => Text(letter)))
   student.completions = List.filled_by(courses.size, id => {
     course = courses[id]
@@ -147,11 +173,15 @@ fn real_audit(needs: [ModelNeed], courses: [ModelCourse], repeatable: [Str]) -> 
     completed(id, names, "{course.year}-03-01", Credits(course.credits))
   })
 
-  audit(requirements, student, today)
+  audit(real_requirements(needs), student, today)
 }
 
-fn expect_as_model(needs: [ModelNeed], courses: [ModelCourse], repeatable: [Str] = []) {
-  result = real_audit(needs, courses, repeatable)
+pub fn expect_as_model(
+  result: Audit,
+  needs: [ModelNeed],
+  courses: [ModelCourse],
+  repeatable: [Str],
+) {
   order = model_order(needs)
   in_order = order.map(at => needs[at])
   least = least_remaining(in_order, courses, repeatable, 2027)
@@ -171,27 +201,22 @@ test "an audit leaves as little as any arrangement, and says when more will rema
   var rng = random.new(seed)
   for _ in 0..10 {
     needs = List.filled_by(3, _ => draw_need(edit rng))
-    expect_as_model(needs, List.filled_by(rng.below(7), _ => draw_course(edit rng)))
+    courses = List.filled_by(rng.below(7), _ => draw_course(edit rng))
+    expect_as_model(real_audit(needs, courses, []), needs, courses, [])
   }
 }
 
 test "so it does with equivalences, exceptions and repeatable courses" (seed: u32) {
   var rng = random.new(seed)
   for _ in 0..10 {
-    var needs = List.filled_by(3, _ => draw_need(edit rng))
-    for edit need in needs {
-      need.is_waived = rng.below(8) == 0
-      if rng.below(3) == 0 { need.substitute = letters[rng.below(5)] }
-      if rng.below(3) == 0 {
-        need.extension = (letters[rng.below(5)], 2026 + rng.below(6))
-      }
-    }
+    needs = List.filled_by(3, _ => draw_need_with_exceptions(edit rng))
 
     // Equivalences are dated, so two attempts under one letter may count as different courses.
     courses = List.filled_by(rng.below(7), _ => {
       ModelCourse { ..draw_course(edit rng), equivalents: letters.filter(_ => rng.below(6) == 0) }
     })
 
-    expect_as_model(needs, courses, repeatable: letters.filter(_ => rng.below(4) == 0))
+    repeatable = letters.filter(_ => rng.below(4) == 0)
+    expect_as_model(real_audit(needs, courses, repeatable), needs, courses, repeatable)
   }
 }

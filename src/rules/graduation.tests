@@ -1,5 +1,11 @@
+import random
+import ./credit { CreditChange, Credits }
+import ./days { day }
+import ./degree { ModelCourse, ModelNeed, letters }
+import ./equivalence { Equivalence }
+import ./history { ChangeOf, History, Stored }
 import ./placement { transcript }
-import ./requirement { completed, needing }
+import ./requirement { Exception, completed, needing }
 
 // Three catalogs of 100 days each, and a student who enrolled under each and then stopped.
 fn three_years() -> Records {
@@ -38,4 +44,165 @@ test "a catalog that was earned and can't be used comes with the reason" {
   after_the_break = options(three_years(), 400)
   expect after_the_break.available.is_empty()
   expect after_the_break.unavailable[1].reason == :break_in_enrollment
+}
+
+// This takes the model in degree.tests back to the saved records, where what a course counts as is
+// still to be worked out. A link covers the courses of these years.
+data ModelLink { from: Str, to: Str, first_year: Int = 1900, last_year: Int = 2999 }
+
+data ModelRecord { courses: List<ModelCourse>, links: List<ModelLink>, repeatable: List<Str> }
+
+// A course's term starts on January 10 of its year, and each is taken once in a year at most.
+fn draw_record(edit rng: random.Rng) -> ModelRecord {
+  var links = List<ModelLink>()
+  for _ in 0..rng.below(6) {
+    at = rng.below(5)
+    link = ModelLink { from: letters[at], to: letters[(at + 1 + rng.below(4)) % 5] }
+    year = 2023 + rng.below(5)
+    match rng.below(5) {
+      0 => links.append(renumbered(link.from, link.to, year))
+      1 => links.push(ModelLink { ..link, first_year: year, last_year: year + rng.below(3) })
+      else => links.push(link)
+    }
+  }
+
+  var record = ModelRecord {
+    courses: [],
+    links,
+    repeatable: letters.filter(_ => rng.below(5) == 0),
+  }
+
+  for _ in 0..rng.below(7) { record.pass(degree.draw_course(edit rng)) }
+  record
+}
+
+fn renumbered(from: Str, to: Str, year: Int) -> List<ModelLink> {
+  [ModelLink { from, to, last_year: year - 1 }, ModelLink { from: to, to: from, first_year: year }]
+}
+
+fn ModelRecord.pass(edit self, take course: ModelCourse) {
+  @courses.retain(other => other.letter != course.letter or other.year != course.year)
+  @courses.push(course)
+}
+
+fn has_chain(from: Str, to: Str, links: [ModelLink]) -> Bool {
+  from == to or links.any(first => {
+    first.from == from and has_chain(first.to, to, links.filter(link => link.from != from))
+  })
+}
+
+// The courses, with what each counts as in an audit of these needs.
+fn ModelRecord.courses_under(self, needs: [ModelNeed]) -> List<ModelCourse> {
+  required = letters.filter(letter => {
+    needs.any(need => need.letters.has(letter) and need.leaves_no_choice() and not need.is_waived)
+  })
+
+  @courses.map(course => {
+    covering = @links.filter(link => link.first_year <= course.year <= link.last_year)
+    reached = letters.filter(letter => has_chain(course.letter, letter, covering))
+    equivalents = reached.filter(letter => not required.any(own => {
+      reached.has(own) and has_chain(own, letter, @links) and not has_chain(letter, own, @links)
+    }))
+
+    ModelCourse { ..course, equivalents }
+  })
+}
+
+// The real audits on 2027-03-01, where each program is in a catalog of its own.
+fn ModelRecord.audits(self, programs: [List<ModelNeed>]) -> List<Audit> {
+  var saved = History { rows: [], changes: [] }
+  for id, course in @courses {
+    (starts_on, ends_on) = (day("{course.year}-01-10"), day("{course.year}-03-01"))
+    saved.rows.push(Stored { id, course: course.letter, term: "{course.year}", starts_on, ends_on })
+    change = CreditChange { effective_on: starts_on, credits: Credits(course.credits) }
+    saved.changes.push(ChangeOf { course: course.letter, change })
+  }
+
+  links = @links.map(link => Equivalence {
+    course: link.from,
+    counts_as: link.to,
+    taken_from: day("{link.first_year}-01-01"),
+    taken_until: day("{link.last_year}-12-31"),
+  })
+
+  today = day("2027-03-01")
+  student = transcript(saved.completions_on(today, links))
+  var records = Records { terms: [], catalogs: [], requirements: [], student }
+  records.student.repeatable.extend(@repeatable.map(letter => Text(letter)))
+  for catalog, needs in programs {
+    starts_on = Day(catalog)
+    records.terms.push(Term { code: "{catalog}", starts_on, is_required: true, status: :enrolled })
+    records.catalogs.push(Catalog {
+      year: catalog,
+      starts_on,
+      ends_on: starts_on,
+      usable_until: today,
+    })
+
+    for wanted in degree.real_requirements(needs) {
+      records.requirements.push(Requirement { ..wanted, catalog })
+    }
+
+    for exception in degree.real_exceptions(needs) {
+      records.student.exceptions.push(Exception { ..exception, catalog })
+    }
+  }
+
+  options(records, today).available.map(option => copy option.audit)
+}
+
+test "each catalog's audit agrees with the model, on any equivalences" (seed: u32) {
+  var rng = random.new(seed)
+  for _ in 0..5 {
+    record = draw_record(edit rng)
+    programs = List.filled_by(2, _ => {
+      List.filled_by(3, _ => degree.draw_need_with_exceptions(edit rng))
+    })
+
+    audits = record.audits(programs)
+    for at, needs in programs {
+      degree.expect_as_model(audits[at], needs, record.courses_under(needs), record.repeatable)
+    }
+  }
+}
+
+fn one_of(take listed: List<Str>) -> ModelNeed {
+  ModelNeed { letters: listed, in_credits: false, amount: 1, years: none }
+}
+
+test "whoever passed the required courses lacks none, unless two lead to each other" (seed: u32) {
+  var rng = random.new(seed)
+  for _ in 0..10 {
+    var record = draw_record(edit rng), required = List<Str>()
+    for letter in letters {
+      is_another_number = required.any(other => {
+        has_chain(letter, other, record.links) and has_chain(other, letter, record.links)
+      })
+
+      if is_another_number or rng.below(2) == 0 { continue }
+      required.push(letter)
+      record.pass(ModelCourse { ..degree.draw_course(edit rng), letter })
+    }
+
+    needs = [one_of(letters)] + required.map(letter => one_of([letter]))
+    for line in record.audits([needs])[0].requirements[1..] { expect line.remaining == :courses(0) }
+  }
+}
+
+test "a course earns credit once, under one number or both, whatever is required" (seed: u32) {
+  var rng = random.new(seed)
+  for _ in 0..10 {
+    var record = ModelRecord { ..draw_record(edit rng), repeatable: [] }
+    record.links.append(renumbered("A", "B", 2025))
+    record.courses.retain(course => course.letter != if course.year < 2025 { "B" } else { "A" })
+    record.pass(ModelCourse { letter: "A", credits: 3, year: 2024 })
+    record.pass(ModelCourse { letter: "B", credits: 3, year: 2025 })
+
+    required = letters.filter(_ => rng.below(2) == 0).map(letter => one_of([letter]))
+    needs = required + [ModelNeed { ..one_of([]), amount: 9 }]
+    counted = record.audits([needs])[0].requirements
+      .flat_map(line => { line.courses.map(fit => fit.course.replace("A", "B")) })
+
+    expect Set.of(counted).size == counted.size
+  }
 }
