@@ -1,7 +1,6 @@
 # Notes
 
 ## Open questions about the spec
-- **Are two different courses one, if both count as a third that the program lists?** Here they are. Say that PHYS and CHEM are both required, both count as SCI, and an elective lists SCI. A student who has passed both is told that they lack CHEM, with nothing left to take, until an adviser waives it. In the same way, after A and B are merged into C, only one of them earns credit in a catalog that lists C. The alternative is to let both count unless one counts as the other, but then two versions of one course could each earn credit.
 - **May a repeatable course meet a requirement for all of a list by itself?** Here it may. A need of 2 courses from BAND and THEORY is complete after BAND twice, with no THEORY. To require both, the registrar gives each a requirement. The alternative is to count each listed course once in such a requirement.
 - **Should the search run longer before it tells a student that something remains?** Here it stops after about 0.15 s for each catalog, and says so. In made-up degrees of 42 courses with no spare credit, where 14 lists in credits each took 15% of all courses, 18 of 30 finished degrees were shown as open. With 10 such lists none was. The alternative is a slower audit, which would still sometimes stop.
 - **Should an exception follow a renumbering?** Here it names the code that the course was taken under. So an extension for the new number is accepted, and does nothing for a student who took the old one. The alternative is to follow equivalences, or to refuse a course that the student hasn't completed.
@@ -17,6 +16,8 @@
 6. If my courses can be arranged to finish the degree, I'm not told that something remains. If the search has to stop early, the audit says so.
 7. Only I, my adviser and the registrar see my record. Only my adviser approves my exceptions, and only the registrar changes the rest.
 8. A course of mine never fills a requirement that offers a choice while one that leaves no choice, which it would help, goes short. That holds even if the search stops early.
+9. If I passed two courses that my program requires, neither is treated as a retake of the other, unless equivalences lead from each to the other.
+10. A course that isn't repeatable earns credit once, whether I take it again under the same number or after it's renumbered.
 
 ## Other rules
 - Leave keeps the catalogs that a student had, and doesn't earn those that come out during it. Only a term of enrollment earns one.
@@ -33,7 +34,6 @@
 - A change of credits that would alter a completed course is refused, unless it's marked `is_correction`. Then it applies to everyone who took the course in those terms.
 - An equivalence goes one way, and applies by the first day of the term in which the course was taken. A chain holds if each link covers that day. The course keeps its own credits.
 - A code always means one course, and is case-sensitive. A number that's reused for a different course needs a new code.
-- A course that's taken again, under any equivalent number, counts once unless it's repeatable. So do two courses that both count as one that the program lists.
 - A course that stands for two different ones doesn't make those two the same. Either it counts or they do, whichever gets further. With more than four such completed courses, the search may stop early.
 - Whether a requirement leaves a choice goes by its own need and list, whatever the student's exceptions and whether or not its courses are repeatable.
 - A course's credits aren't split, so a surplus in one requirement is lost.

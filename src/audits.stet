@@ -15,7 +15,7 @@ import ./programs
 import ./rules/days { Day }
 import ./rules/degree
 import ./rules/graduation { Available, Options, Records, Unavailable }
-import ./rules/placement { Completions, Transcript }
+import ./rules/placement { Transcript }
 import ./rules/rights { Catalog }
 
 pub fn add_routes(edit router: http.Router<Text>) {
@@ -95,7 +95,7 @@ fn load(edit tx: Tx, record: Record, program: Str, on: Day) -> Records {
   claim if succeeds {
     any completions.history_of(_, _) returned saved {
       any equivalences.reached_from(_, _) returned links {
-        saved.gives(result.student.completions, links, on)
+        links == result.links and saved.gives(result.student.completions, links, on)
       }
     }
   }
@@ -136,20 +136,17 @@ fn load(edit tx: Tx, record: Record, program: Str, on: Day) -> Records {
     rights.right_to(catalog, terms, on) is some(right) and on <= right.last_day
   })
 
+  saved = completions.history_of(edit tx, record)
+  links = equivalences.reached_from(edit tx, saved.rows.map(row => copy row.course))
   Records {
     terms,
     catalogs,
     requirements: programs.requirements_of(edit tx, program, usable.map(catalog => catalog.year)),
     student: Transcript {
-      completions: load_completions(edit tx, record, on),
+      completions: saved.completions_on(on, links),
       exceptions: exceptions.exceptions_in(edit tx, record, program),
       repeatable: courses.repeatable(edit tx),
     },
+    links,
   }
-}
-
-fn load_completions(edit tx: Tx, record: Record, on: Day) -> Completions {
-  saved = completions.history_of(edit tx, record)
-  links = equivalences.reached_from(edit tx, saved.rows.map(row => copy row.course))
-  saved.completions_on(on, links)
 }

@@ -184,7 +184,9 @@ fn lines(report: Reply) -> List<Text> {
       report.text_at("{line}.courses.{course}.course")
     })
 
-    (remaining, options) = (report.json_at("{line}.remaining"), report.json_at("{line}.options"))
+    remaining = report.json_at("{line}.remaining")
+    has_options = report.json_at(line).contains(`"options":`)
+    options = if has_options { report.json_at("{line}.options") } else { "any course" }
     "{report.text_at("{line}.code")} has [{held.join(",")}], lacks {remaining} of {options}"
   })
 }
@@ -394,9 +396,11 @@ test "a required course that's taken again after it's renumbered still counts on
     report = audit(ann)
     (spare, held) = if unused(report) == "ADV" { ("ADV", "ADV2") } else { ("ADV2", "ADV") }
     expect unused(report) == spare
-    expect lines(report)[0] == `intro has [INTRO], lacks {"courses":0} of []`
-    expect lines(report)[1] == "adv2 has [{held}], " + `lacks {"courses":0} of []`
-    expect report.json_at("available.0.audit.requirements.2.remaining") == `{"credits":3.00}`
+    expect lines(report) == [
+      `intro has [INTRO], lacks {"courses":0} of []`,
+      "adv2 has [{held}], " + `lacks {"courses":0} of []`,
+      `free has [], lacks {"credits":3.00} of any course`,
+    ]
   })
 }
 

@@ -105,6 +105,34 @@ fn next_names(
   links.filter(link => link.covers(term_starts_on)).map(link => copy link.counts_as)
 }
 
+// For each of the courses, those that it leads to one way: a chain of links goes there and none
+// comes back, whatever their dates.
+pub fn one_way_from(courses: Set<Text>, links: [Equivalence]) -> Map<Text, Set<Text>> {
+  by_course = links.group_by(link => copy link.course)
+  by_target = links.group_by(link => copy link.counts_as)
+
+  var one_way = Map<Text, Set<Text>>()
+  for course in courses {
+    one_way[course] = led_to(course, by_course).difference(leading_to(course, by_target))
+  }
+
+  one_way
+}
+
+fn led_to(course: Str, by_course: Map<Text, List<Equivalence>>) -> Set<Text> {
+  graph.reachable([Text(course)], name => {
+    links = by_course.get(name) else return []
+    links.map(link => copy link.counts_as)
+  })
+}
+
+fn leading_to(course: Str, by_target: Map<Text, List<Equivalence>>) -> Set<Text> {
+  graph.reachable([Text(course)], name => {
+    links = by_target.get(name) else return []
+    links.map(link => copy link.course)
+  })
+}
+
 // When a number changes, the old course counts as the new, and the new as the old.
 pub fn renumbering(old_code: Str, new_code: Str, effective_on: Day) -> List<Equivalence> {
   [

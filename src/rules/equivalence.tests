@@ -22,6 +22,13 @@ test "two courses that are merged into one don't count as each other" {
   expect names("A", 50, links) == "A C"
 }
 
+test "a course leads one way to those that no chain comes back from, whatever the dates" {
+  dated = Equivalence { course: "B", counts_as: "C", taken_from: 500, taken_until: 500 }
+  links = renumbering("A", "B", 100) + [dated] + renumbering("C", "D", 200)
+  one_way = one_way_from(Set.of<Text>(["A", "C"]), links)
+  expect one_way.get("A")?.keys().join(" ") == "C D" and one_way.get("C")?.size == 0
+}
+
 test "a circle of equivalences ends" {
   links = [("A", "B"), ("B", "A")].map(((course, counts_as)) => {
     Equivalence { course, counts_as, taken_from: none, taken_until: none }

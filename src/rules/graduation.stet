@@ -2,7 +2,9 @@
 import json { Json }
 import ./days { Day }
 import ./degree { Audit }
+import ./equivalence { Equivalence }
 import ./placement { Transcript }
+import ./required
 import ./requirement { Requirement }
 import ./rights { Catalog, Term }
 
@@ -11,6 +13,8 @@ pub data Records {
   catalogs: List<Catalog>,
   requirements: List<Requirement>,  // One program's, in all catalogs.
   student: Transcript,
+  // Every one that a chain from the student's courses could pass through.
+  links: List<Equivalence>,
 }
 
 pub data Available is Json {
@@ -127,7 +131,7 @@ fn if_available(catalog: Catalog, records: Records, on: Day) -> Available? {
     usable_until: right.last_day,
     missed_term: right.missed_term,
     time_limit: catalog.usable_until,
-    audit: degree.audit(own, records.student, on),
+    audit: degree.audit(own, required.transcript_under(own, records.student, records.links), on),
   }
 }
 

@@ -28,6 +28,7 @@ fn three_years() -> Records {
       Requirement { ..needing("y", :courses(1), ["B"]), catalog: 2025 },
     ],
     student: transcript([completed(1, ["B"]), completed(2, ["C"])]),
+    links: [],
   }
 }
 
@@ -127,7 +128,7 @@ fn ModelRecord.audits(self, programs: [List<ModelNeed>]) -> List<Audit> {
 
   today = day("2027-03-01")
   student = transcript(saved.completions_on(today, links))
-  var records = Records { terms: [], catalogs: [], requirements: [], student }
+  var records = Records { terms: [], catalogs: [], requirements: [], student, links }
   records.student.repeatable.extend(@repeatable.map(letter => Text(letter)))
   for catalog, needs in programs {
     starts_on = Day(catalog)
