@@ -360,11 +360,11 @@ test "two courses that aren't required, and count as one that's listed, count on
 }
 
 // HON counts as ADV, which counts as INTRO.
-fn set_up_levels(requirements: [Str], passed: [Str]) -> Person {
+fn set_up_levels(requirements: [Str], passed: [Str]) -> (Person, Person) {
   for code in ["HON", "ADV", "ADV2", "INTRO", "LOGIC"] { courses.add(code) }
   equivalences.add("ADV", counts_as: "INTRO")
   equivalences.add("HON", counts_as: "ADV")
-  set_up_degree(requirements, passed).0
+  set_up_degree(requirements, passed)
 }
 
 const lower: Text = listing("lower", :courses(2), ["INTRO", "LOGIC"])
@@ -372,7 +372,7 @@ const lower: Text = listing("lower", :courses(2), ["INTRO", "LOGIC"])
 test "a required course doesn't stand in for one that it leads to one way" {
   with_server(() => {
     advanced: Str = each("ADV", "HON")
-    ann = set_up_levels([lower, only("ADV")], passed: [advanced])
+    (ann, _) = set_up_levels([lower, only("ADV")], passed: [advanced])
     adv = "adv has [{advanced}], " + `lacks {"courses":0} of []`
     expect lines(audit(ann)) == [`lower has [], lacks {"courses":2} of ["INTRO","LOGIC"]`, adv]
 
@@ -387,7 +387,7 @@ test "a required course doesn't stand in for one that it leads to one way" {
 test "a required course that's taken again after it's renumbered still counts once" {
   with_server(() => {
     free = programs.free.replace("4", "3")
-    ann = set_up_levels([only("INTRO"), only("ADV2"), free], passed: ["INTRO", "ADV"])
+    (ann, _) = set_up_levels([only("INTRO"), only("ADV2"), free], passed: ["INTRO", "ADV"])
     expect equivalences.renumber("ADV", "ADV2", "2025-08-01").status() == 201
     enrollment.add_academic_year(2025)
     for term in ["2025FA", "2026SP"] { expect enrollment.put(ann.id, term).status() == 204 }
@@ -401,6 +401,77 @@ test "a required course that's taken again after it's renumbered still counts on
       "adv2 has [{held}], " + `lacks {"courses":0} of []`,
       `free has [], lacks {"credits":3.00} of any course`,
     ]
+  })
+}
+
+// OLD was renumbered to NEW from 2024-08-01.
+fn set_up_renumbered(requirements: [Str], passed: [Str]) -> (Person, Person) {
+  for code in ["OLD", "NEW", "LOGIC"] { courses.add(code) }
+  expect equivalences.renumber("OLD", "NEW", "2024-08-01").status() == 201
+  set_up_degree(requirements, passed)
+}
+
+fn substitute(adviser: Person, student: Person, requirement: Str, course: Str) {
+  details = "\"kind\":\"substitution\",\"course\":\"{course}\""
+  expect exceptions.send(adviser.client, student.id, 2023, requirement, details).status() == 201
+}
+
+fn extend(adviser: Person, student: Person, requirement: Str, course: Str, until: Str) {
+  details = "\"kind\":\"extension\",\"course\":\"{course}\",\"counts_until\":\"{until}\""
+  expect exceptions.send(adviser.client, student.id, 2023, requirement, details).status() == 201
+}
+
+const first_line: Str = "available.0.audit.requirements.0"
+
+test "an extension of a course's new number covers the old one, and the latest day holds" {
+  with_server(() => {
+    (ann, ada) = set_up_renumbered([listing("new", :courses(1), ["NEW"], years: 2)], ["OLD"])
+    extend(ada, ann, "new", "NEW", until: "2026-06-30")
+    last_good_day = audit(ann, "?on=2026-06-30")
+    expect lines(last_good_day) == [`new has [OLD], lacks {"courses":0} of []`]
+    expect last_good_day.text_at("{first_line}.courses.0.counts_until") == "2026-06-30"
+
+    next_day = audit(ann, "?on=2026-07-01")
+    expect lines(next_day) == [`new has [], lacks {"courses":1} of ["NEW"]`]
+    expect next_day.text_at("{first_line}.expired.0.course") == "OLD"
+
+    (asked, given) = each(("2026-01-31", "2026-06-30"), ("2026-12-31", "2026-12-31"))
+    extend(ada, ann, "new", "OLD", until: asked)
+    expect audit(ann).text_at("{first_line}.expired.0.counts_until") == given
+  })
+}
+
+test "a substitution of a course's old number covers the new one, if it's recent enough" {
+  with_server(() => {
+    (ann, ada) = set_up_renumbered([only("LOGIC")], passed: [])
+    substitute(ada, ann, "logic", "OLD")
+    expect completions.put(ann.id, "2024FA", "NEW").status() == 204
+    expect lines(audit(ann)) == [`logic has [NEW], lacks {"courses":0} of []`]
+    expect audit(ann).json_at("{first_line}.courses.0.is_substitute") == "true"
+
+    expect programs.put(2023, [listing("logic", :courses(1), ["LOGIC"], years: 1)]).status() == 204
+    expect lines(audit(ann)) == [`logic has [], lacks {"courses":1} of ["LOGIC"]`]
+    expect audit(ann).text_at("{first_line}.expired.0.course") == "NEW"
+  })
+}
+
+test "a substitution doesn't cover a course that the named one counts as" {
+  with_server(() => {
+    (ann, ada) = set_up_levels([only("LOGIC")], passed: ["INTRO"])
+    substitute(ada, ann, "logic", "ADV")
+    expect lines(audit(ann)) == [`logic has [], lacks {"courses":1} of ["LOGIC"]`]
+    expect unused(audit(ann)) == "INTRO"
+  })
+}
+
+test "a substitution places a required course elsewhere only if it names that course" {
+  with_server(() => {
+    (ann, ada) = set_up_sciences([only("GEO"), only("PHYS"), only("CHEM")])
+    substitute(ada, ann, "geo", "SCI")
+    expect lines(audit(ann))[0] == `geo has [], lacks {"courses":1} of ["GEO"]`
+
+    substitute(ada, ann, "geo", "PHYS")
+    expect lines(audit(ann))[0] == `geo has [PHYS], lacks {"courses":0} of []`
   })
 }
 
