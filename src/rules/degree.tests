@@ -54,8 +54,9 @@ pub fn ModelNeed.leaves_no_choice(self) -> Bool {
 fn ModelNeed.accepts(self, course: ModelCourse, year: Int) -> Bool {
   is_listed = @letters.is_empty() or @letters.any(letter => course.counts_as(letter))
   is_recent = year <= course.year + (@years else 100)
-  is_extended = @extension is some((letter, until)) and letter == course.letter and year <= until
-  (is_listed or @substitute == course.letter) and (is_recent or is_extended)
+  is_extended = @extension is some((letter, until)) and course.counts_as(letter) and year <= until
+  is_substitute = @substitute is some(named) and course.counts_as(named)
+  (is_listed or is_substitute) and (is_recent or is_extended)
 }
 
 // Whether only one of the two may count, as NOTES.md has it.

@@ -120,6 +120,7 @@ pub spec fn may_count(
   belongs(taken, requirement, exceptions) and (is_recent or is_extended)
 }
 
+// An exception that names a course covers whatever counts as that course, and nothing else.
 spec fn grants(
   exception: Exception,
   kind: ExceptionKind,
@@ -129,7 +130,8 @@ spec fn grants(
   exception.kind == kind
     and exception.catalog == requirement.catalog
     and exception.requirement == requirement.code
-    and exception.course == some(taken.course)
+    and exception.course is some(named)
+    and taken.names.has(named)
 }
 
 // For claims. The fit shows this completion as it's recorded, and its last day is exact.
