@@ -3,7 +3,6 @@
 ## Open questions about the spec
 - **May a repeatable course meet a requirement for all of a list by itself?** Here it may. A need of 2 courses from BAND and THEORY is complete after BAND twice, with no THEORY. To require both, the registrar gives each a requirement. The alternative is to count each listed course once in such a requirement.
 - **Should the search run longer before it tells a student that something remains?** Here it stops after about 0.15 s for each catalog, and says so. In made-up degrees of 42 courses with no spare credit, where 14 lists in credits each took 15% of all courses, 18 of 30 finished degrees were shown as open. With 10 such lists none was. The alternative is a slower audit, which would still sometimes stop.
-- **Should an exception follow a renumbering?** Here it names the code that the course was taken under. So an extension for the new number is accepted, and does nothing for a student who took the old one. The alternative is to follow equivalences, or to refuse a course that the student hasn't completed.
 - **May a registrar act as an adviser?** Here a registrar can hand out a new token for any adviser's account, and approve exceptions with it in that adviser's name. The adviser's own token then stops working. The alternative is to have people sign in through the university's own system.
 - **Is a list of one course's old and new numbers a choice?** Here it is, since a list's different courses are its different codes, and equivalences are dated and may go one way. So an earlier choice can take the course, and leave that list short with no options. To have it filled first, the registrar lists one number, and the other still counts.
 
@@ -18,6 +17,7 @@
 8. A course of mine never fills a requirement that offers a choice while one that leaves no choice, which it would help, goes short. That holds even if the search stops early.
 9. If I passed two courses that my program requires, neither is treated as a retake of the other, unless equivalences lead from each to the other.
 10. A course that isn't repeatable earns credit once, whether I take it again under the same number or after it's renumbered.
+11. An exception that names a course covers whatever I took that counts as that course, and nothing else.
 
 ## Other rules
 - Leave keeps the catalogs that a student had, and doesn't earn those that come out during it. Only a term of enrollment earns one.
@@ -37,7 +37,7 @@
 - A course that stands for two different ones doesn't make those two the same. Either it counts or they do, whichever gets further. With more than four such completed courses, the search may stop early.
 - Whether a requirement leaves a choice goes by its own need and list, whatever the student's exceptions and whether or not its courses are repeatable.
 - A course's credits aren't split, so a surplus in one requirement is lost.
-- An exception belongs to the program that the student had when it was approved, names a course by the code that it was taken under, and outlasts a change of adviser. A substitute still has to be recent enough.
+- An exception belongs to the program that the student had when it was approved, and outlasts a change of adviser.
 - The registrar may correct a catalog or a program at any time, and audits follow. A requirement that has an exception can't be removed.
 - An audit for another day uses today's records and exceptions, without the courses that end after that day.
 - The ids of completed courses and exceptions are random numbers of up to 15 digits, so that they say nothing of other students. Older rows keep the ids that they had.

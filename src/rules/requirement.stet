@@ -54,7 +54,7 @@ pub data Completion {
 }
 
 // A waiver drops the requirement. A substitution lets `course` count for it, and an extension lets
-// `course` count until `counts_until`, however old it is.
+// `course` count until `counts_until`, however old it is. Both cover any course that counts as it.
 pub type ExceptionKind = waiver | substitution | extension
 pub ExceptionKind is Json
 pub ExceptionKind is Row
@@ -166,8 +166,9 @@ pub fn Requirement.fit(self, taken: Completion, exceptions: [Exception]) -> Fit?
   claim (result is not none) == belongs(taken, self, exceptions)
   claim if result is some(fit) { shows(fit, taken, self, exceptions) }
 
-  granted =
-    exceptions.filter(exception => exception.is_for(self) and exception.course == taken.course)
+  granted = exceptions.filter(exception => {
+    exception.is_for(self) and exception.course is some(named) and taken.names.has(named)
+  })
 
   var counts_as: Text? = none, is_substitute = false
   if @courses is some(listed) {
