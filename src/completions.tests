@@ -69,6 +69,23 @@ test "a course can only be completed in a term of enrollment in which it had cre
   })
 }
 
+test "a completion that's put with a grade is refused, and changes nothing" {
+  with_server(() => {
+    id = enrolled_student()
+    (list, failed) = ("/students/{id}/completions", `{"grade":"F"}`)
+    path = "{list}/2024FA/CS101"
+    expect registrar().put(path, failed).status() == 400
+    expect registrar().get(list).int_at("items.size") == 0
+
+    expect registrar().put(path, `{}`).status() == 204
+    recorded = registrar().get(list)
+    expect recorded.text_at("items.0.course") == "CS101"
+    expect registrar().put(path, "").status() == 204
+    expect registrar().put(path, failed).status() == 400
+    expect registrar().get(list).body == recorded.body
+  })
+}
+
 // The clock starts at 09:00 UTC on 2027-03-01, when it's still February 28 in Honolulu.
 test "a course can be completed from its term's last day, in the university's time zone" {
   with_server(() => {
