@@ -126,6 +126,71 @@ fn with_university(scene: fn()) {
   })
 }
 
+const whole_tables: List<Sql> = [
+  "select saved::text from account saved",
+  "select saved::text from term saved",
+  "select saved::text from course saved",
+  "select saved::text from credit_change saved",
+  "select saved::text from equivalence saved",
+  "select saved::text from catalog saved",
+  "select saved::text from requirement saved",
+  "select saved::text from student saved",
+  "select saved::text from enrollment saved",
+  "select saved::text from completion saved",
+  "select saved::text from exception saved",
+]
+
+// Each way to save a record, with a body that it accepts. Ann is student 2, and is enrolled in
+// 2024FA.
+const saves: List<(Str, Str, Str)> = [
+  ("POST", "/accounts", `{"name":"Bo","role":"student"}`),
+  ("PUT", "/terms/T", `{"starts_on":"2030-08-25","ends_on":"2030-12-15","is_required":true}`),
+  ("PUT", "/courses/ART1", `{"title":"Drawing"}`),
+  ("PUT", "/courses/CS110/credits/2030-01-01", `{"credits":4}`),
+  ("POST", "/equivalences", `{"course":"CS101","counts_as":"CS110"}`),
+  ("POST", "/renumberings", `{"old_code":"CS101","new_code":"CS110","effective_on":"2030-01-01"}`),
+  (
+    "PUT",
+    "/catalogs/2030",
+    `{"starts_on":"2030-08-01","ends_on":"2031-07-31","usable_until":"2036-07-31"}`,
+  ),
+  (
+    "PUT",
+    "/catalogs/2024/programs/BS-BIO",
+    `{"requirements":[{"code":"x","title":"X","need":{"courses":1}}]}`,
+  ),
+  ("PUT", "/students/2/enrollment/2025SP", `{"status":"enrolled"}`),
+  ("PUT", "/students/2/completions/2024FA/CS101", `{}`),
+  (
+    "POST",
+    "/students/2/exceptions",
+    `{"catalog":2024,"requirement":"free","kind":"waiver","reason":"Agreed"}`,
+  ),
+  ("PUT", "/students/2", `{"program":"BA-ART"}`),
+]
+
+test "no record is saved from a body that says anything which the service doesn't know" {
+  with_university(() => {
+    (ann, ada) = students.add("ann")
+    expect enrollment.put(ann.id, "2024FA").status() == 204
+    for (method, path, good) in saves {
+      client = if path.ends_with("/exceptions") { ada.client } else { registrar() }
+      fields = good[1..good.size - 1]
+      var bodies: List<Text> = ["[]", "[{good}]", "{good}{good}", "null", `""`, " ", "grade=F"]
+      for unknown in [`"grade":"F"`, `"grade":null`, `"":{}`] {
+        bodies.push(if fields.is_empty() { "\{{unknown}}" } else { "\{{fields},{unknown}}" })
+      }
+
+      before = whole_tables.map(query => test_db.rows(query))
+      for body in bodies { expect client.call(method, path, body).status() == 400 }
+      expect whole_tables.map(query => test_db.rows(query)) == before
+
+      expect client.call(method, path, good).status() is 201 | 204
+      expect whole_tables.map(query => test_db.rows(query)) != before
+    }
+  })
+}
+
 const registrar_routes: List<Text> = [
   "/accounts/*",
   "PUT DELETE /terms/*",
