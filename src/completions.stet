@@ -41,7 +41,20 @@ fn show_completions(caller: SignedIn<Text>, edit tx: Tx, id: Int) -> Completions
   Completions { items: history_of(edit tx, access.open_record(edit tx, caller, id)).completed() }
 }
 
-fn put_completion(registrar: Registrar, edit tx: Tx, id: Int, term: Code, course: Code) {
+// The path says it all. A body that says more, such as a grade, is refused and not ignored.
+data NoFields is Json {}
+
+fn put_completion(
+  registrar: Registrar,
+  edit tx: Tx,
+  id: Int,
+  term: Code,
+  course: Code,
+  body: http.Body,
+  fields: http.Later<NoFields>,
+) {
+  if not body.bytes.is_empty() { _ = fields.read() }
+
   record = access.open_record(edit tx, http.caller_of_staff(registrar), id)
   taken_in = error.found(tx.find<Term>(access.terms(), term))
   courses.check_found(edit tx, course)
