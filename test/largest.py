@@ -116,6 +116,38 @@ def check_merged(report, merged):
         assert not any(whole in counted and halves & counted for whole, halves in merged)
 
 
+def add_ladder():
+    """Adds a program that requires every course of a chain, in which each counts as the next.
+    Returns a student who has passed the first of them, which lead to the most."""
+    codes = [f"L{number}" for number in range(COURSES)]
+    for code in codes:
+        call("PUT", f"/courses/{code}", {"title": code})
+        call("PUT", f"/courses/{code}/credits/2000-01-01", {"credits": 3})
+    for higher, lower in zip(codes, codes[1:]):
+        call("POST", "/equivalences", {"course": higher, "counts_as": lower})
+
+    size = COURSES // REQUIREMENTS
+    line = {"title": "A requirement", "need": {"courses": size}}
+    program = [{"code": f"r{at}", **line, "courses": codes[at:at + size]} for at in range(0, COURSES, size)]
+    for year in YEARS:
+        call("PUT", f"/catalogs/{year}/programs/LADDER", {"requirements": program})
+
+    student = "/students/%d" % call("POST", "/accounts", {"name": "Cy", "role": "student"})["id"]
+    call("PUT", student, {"program": "LADDER"})
+    for term in [f"{year}-{month}" for year in YEARS for month in (1, 5, 9)]:
+        call("PUT", f"{student}/enrollment/{term}", {"status": "enrolled"})
+    for code in codes[:COMPLETIONS]:
+        call("PUT", f"{student}/completions/{YEARS[0]}-1/{code}")
+    return student
+
+
+def check_ladder(report):
+    """Every course counts, and as itself."""
+    for option in report["available"]:
+        counted = [course for line in option["audit"]["requirements"] for course in line["courses"]]
+        assert len(counted) == COMPLETIONS and not any("counts_as" in course for course in counted)
+
+
 def add_wide_program():
     """Adds catalogs whose time limits all run together, where each requirement lists every course."""
     codes = [f"C{number}" for number in range(COURSES)]
@@ -179,6 +211,13 @@ try:
     print(f"with the most groupings it took {time.monotonic() - started:.1f} s")
     check(report)
     check_merged(report, merged)
+
+    student = add_ladder()
+    started = time.monotonic()
+    report = call("GET", f"{student}/audit?on=2020-01-01")
+    print(f"with a chain of required courses it took {time.monotonic() - started:.1f} s")
+    check(report)
+    check_ladder(report)
 
     add_wide_program()
     audit_wide(EARLIER_YEARS[-1:])
