@@ -1,4 +1,6 @@
 // Which other courses a completed course stands for.
+part proofs/equivalence
+
 import graph
 import sql { Row }
 import ./days { Day }
@@ -105,32 +107,76 @@ fn next_names(
   links.filter(link => link.covers(term_starts_on)).map(link => copy link.counts_as)
 }
 
-// For each of the courses, those that it leads to one way: a chain of links goes there and none
-// comes back, whatever their dates.
+// The rule, for claims. A chain of links goes from one course to the other and none goes back,
+// whatever their dates.
+pub spec fn leads_one_way(from: Text, to: Text, links: [Equivalence]) -> Bool {
+  has_chain(from, to, links) and not has_chain(to, from, links)
+}
+
+pub spec fn has_chain(from: Text, to: Text, links: [Equivalence]) -> Bool {
+  opaque
+
+  any steps: Steps { is_within(from, to, steps.count, links) }
+}
+
+// A proof's own count, which has no limit.
+spec data Steps { count: Int }
+
+spec fn is_within(from: Text, to: Text, steps: Int, links: [Equivalence]) -> Bool {
+  decreases steps
+
+  from == to
+    or (steps > 0 and any link in links {
+      link.course == from and is_within(link.counts_as, to, steps - 1, links)
+    })
+}
+
+// For each of the courses, those that it leads to one way.
 pub fn one_way_from(courses: Set<Text>, links: [Equivalence]) -> Map<Text, Set<Text>> {
-  by_course = links.group_by(link => copy link.course)
-  by_target = links.group_by(link => copy link.counts_as)
+  claim every course: Text { result.has(course) == courses.has(course) }
+  claim every course, others in result {
+    every other: Text { others.has(other) == leads_one_way(course, other, links) }
+  }
+
+  (forward, backward) = (steps_along(links, true), steps_along(links, false))
 
   var one_way = Map<Text, Set<Text>>()
   for course in courses {
-    one_way[course] = led_to(course, by_course).difference(leading_to(course, by_target))
+    invariant every done, others in one_way {
+      every other: Text { others.has(other) == leads_one_way(done, other, links) }
+    }
+
+    (ahead, behind) = (reached_by(course, forward), reached_by(course, backward))
+    proof search_is_exact(ahead, course, forward, true, links)
+    proof search_is_exact(behind, course, backward, false, links)
+    one_way[course] = ahead.difference(behind)
   }
 
   one_way
 }
 
-fn led_to(course: Str, by_course: Map<Text, List<Equivalence>>) -> Set<Text> {
-  graph.reachable([Text(course)], name => {
-    links = by_course.get(name) else return []
-    links.map(link => copy link.counts_as)
-  })
+// The courses that are one link away from each, either the way that the links go or against it.
+fn steps_along(links: [Equivalence], is_forward: Bool) -> Map<Text, List<Text>> {
+  claim has_steps_of(result, is_forward, links)
+
+  var steps = Map<Text, List<Text>>()
+  for link in links {
+    (from, to) = if is_forward {
+      (link.course, link.counts_as)
+    } else {
+      (link.counts_as, link.course)
+    }
+
+    steps.get_or_insert(from, []).push(to)
+  }
+
+  steps
 }
 
-fn leading_to(course: Str, by_target: Map<Text, List<Equivalence>>) -> Set<Text> {
-  graph.reachable([Text(course)], name => {
-    links = by_target.get(name) else return []
-    links.map(link => copy link.course)
-  })
+fn reached_by(course: Text, steps: Map<Text, List<Text>>) -> Set<Text> {
+  claim is_search_of(result, course, steps)
+
+  graph.reachable([course], name => copy steps.get(name) else [])
 }
 
 // When a number changes, the old course counts as the new, and the new as the old.

@@ -38,7 +38,8 @@ pub data Unavailable is Json {
 pub data Options { available: List<Available>, unavailable: List<Unavailable> }
 
 // For claims. The student may use the catalog on each day until the one shown, and not on the next,
-// and the audit has that catalog's requirements, all of them and no others.
+// and the audit has that catalog's requirements, all of them and no others. It goes by what
+// each course counts as under those.
 spec fn is_under(option: Available, catalog: Catalog, records: Records, on: Day) -> Bool {
   opaque
 
@@ -54,7 +55,10 @@ spec fn is_under(option: Available, catalog: Catalog, records: Records, on: Day)
     and has_exact_last_day
     and option.time_limit == catalog.usable_until
     and rights.right_ends(catalog, records.terms, on, option.usable_until, option.missed_term)
-    and degree.is_sound(option.audit, own, records.student, on)
+    and any seen: Transcript {
+      required.is_view_of(seen, own, records.student, records.links)
+        and degree.is_sound(option.audit, own, seen, on)
+    }
 }
 
 // For claims. The student earned the catalog, and the reason why they can't use it is the true one.
@@ -117,6 +121,10 @@ pub fn options(records: Records, on: Day) -> Options {
 fn if_available(catalog: Catalog, records: Records, on: Day) -> Available? {
   claim if result is some(option) {
     option.catalog == catalog.year and is_under(option, catalog, records, on)
+  }
+
+  claim if result is some(option) {
+    degree.counts_only(option.audit, records.student.completions)
   }
 
   claim (result is not none)
