@@ -143,3 +143,27 @@ pub proof fn credits_reach_the_audit(
     history.has_credits_of(audit, on)
   }
 }
+
+pub proof fn names_come_from_chains(
+  history: History,
+  completions: [Completion],
+  links: [Equivalence],
+  on: Day,
+) {
+  require history.gives(completions, links, on)
+  claim every taken in completions {
+    taken.names.has(taken.course)
+      and every name in taken.names { equivalence.has_chain(taken.course, name, links) }
+  }
+
+  prove every taken in completions {
+    every row in history.rows {
+      if history.is_made_from(taken, row, links) {
+        taken.names.has(taken.course)
+          and every name in taken.names { equivalence.has_chain(taken.course, name, links) }
+      }
+    }
+  } by {
+    equivalence.names_are_on_chains(taken.names, row.course, row.starts_on, links)
+  }
+}

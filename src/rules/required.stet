@@ -2,8 +2,11 @@
 // leads to one way, or two required courses that lead to the same one would be taken for retakes.
 part proofs/required
 
+import ./days { Day }
 import ./equivalence { Equivalence }
+import ./history { History }
 import ./placement { Transcript }
+import ./repeats
 import ./requirement { Completion, Exception, Requirement }
 
 // The rule, for claims. A requirement lists the course that leaves no choice and isn't waived.
@@ -120,4 +123,85 @@ fn names_kept(names: [Text], one_way: Map<Text, Set<Text>>) -> List<Text> {
   }
 
   names.filter(name => not dropped.has(name))
+}
+
+// Of two required courses, neither is a retake of the other, unless links lead from each to the
+// other.
+pub proof fn required_courses_are_not_retakes(
+  saved: History,
+  on: Day,
+  seen: Transcript,
+  requirements: [Requirement],
+  student: Transcript,
+  links: [Equivalence],
+) {
+  require saved.gives(student.completions, links, on),
+    is_view_of(seen, requirements, student, links)
+  claim every one in seen.completions {
+    every other in seen.completions {
+      if is_required(one.course, requirements, student.exceptions)
+          and is_required(other.course, requirements, student.exceptions)
+          and repeats.are_one_course(one, other, requirements, seen.repeatable) {
+        equivalence.has_chain(one.course, other.course, links)
+          and equivalence.has_chain(other.course, one.course, links)
+      }
+    }
+  }
+
+  history.names_come_from_chains(saved, student.completions, links, on)
+  prove every i, one in seen.completions {
+    every j, other in seen.completions {
+      every name in one.names {
+        if other.names.has(name) and is_required(other.course, requirements, student.exceptions) {
+          equivalence.has_chain(one.course, other.course, links)
+        }
+      }
+    }
+  } by {
+    prove student.completions[i].names.has(name) and student.completions[j].names.has(name)
+    prove not equivalence.leads_one_way(other.course, name, links)
+    equivalence.chains_join(one.course, name, other.course, links)
+  }
+}
+
+// Whatever is required, a course that isn't repeatable is still one course with another attempt
+// under its own code, or under a code that counts as it and that it leads back to, as after a
+// renumbering.
+pub proof fn retakes_are_still_retakes(
+  saved: History,
+  on: Day,
+  seen: Transcript,
+  requirements: [Requirement],
+  student: Transcript,
+  links: [Equivalence],
+) {
+  require saved.gives(student.completions, links, on),
+    is_view_of(seen, requirements, student, links)
+  claim every i, one in student.completions {
+    every j, other in student.completions {
+      is_renumbered =
+        other.names.has(one.course) and equivalence.has_chain(one.course, other.course, links)
+      if (one.course == other.course or is_renumbered) and not student.repeatable.has(one.course) {
+        repeats.are_one_course(
+          seen.completions[i],
+          seen.completions[j],
+          requirements,
+          seen.repeatable,
+        )
+      }
+    }
+  }
+
+  history.names_come_from_chains(saved, student.completions, links, on)
+  prove every at, taken in student.completions {
+    every name in taken.names {
+      if equivalence.has_chain(name, taken.course, links) { seen.completions[at].names.has(name) }
+    }
+  } by {
+    prove every own in taken.names { equivalence.has_chain(name, own, links) } by {
+      equivalence.chains_join(name, taken.course, own, links)
+    }
+  }
+
+  prove every at, taken in student.completions { seen.completions[at].names.has(taken.course) }
 }

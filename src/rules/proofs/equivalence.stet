@@ -206,3 +206,22 @@ proof fn search_is_exact(
     }
   }
 }
+
+// A chain that holds in one term is a chain whatever the dates.
+pub proof fn names_are_on_chains(
+  names: [Text],
+  course: Text,
+  term_starts_on: Day,
+  links: [Equivalence],
+) {
+  require are_names_of(names, course, term_starts_on, links)
+  claim names.has(course) and every name in names { has_chain(course, name, links) }
+
+  prove every one in names {
+    every other in names {
+      if leads(one, other, term_starts_on, links) { is_step(one, other, true, links) }
+    }
+  }
+
+  search_adds_none(names, course, true, links, names.size)
+}
