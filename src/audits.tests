@@ -384,6 +384,21 @@ test "a required course doesn't stand in for one that it leads to one way" {
   })
 }
 
+test "a chain back of any dates, through courses that weren't taken, makes it two ways" {
+  with_server(() => {
+    choice = listing("choice", :courses(1), ["INTRO", "LOGIC"])
+    recent = listing("adv", :courses(1), ["ADV"], years: 1)
+    (ann, _) = set_up_levels([choice, recent], passed: ["ADV"])
+
+    // ADV has expired where it's required, and still doesn't count as INTRO.
+    expect lines(audit(ann))[0] == `choice has [], lacks {"courses":1} of ["INTRO","LOGIC"]`
+
+    long_ago = `{"course":"INTRO","counts_as":"HON","taken_until":"1999-12-31"}`
+    expect registrar().post("/equivalences", long_ago).status() == 201
+    expect lines(audit(ann))[0] == `choice has [ADV], lacks {"courses":0} of []`
+  })
+}
+
 test "a required course that's taken again after it's renumbered still counts once" {
   with_server(() => {
     free = programs.free.replace("4", "3")
