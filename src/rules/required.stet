@@ -159,7 +159,6 @@ pub proof fn required_courses_are_not_retakes(
     }
   } by {
     prove student.completions[i].names.has(name) and student.completions[j].names.has(name)
-    prove not equivalence.leads_one_way(other.course, name, links)
     equivalence.chains_join(one.course, name, other.course, links)
   }
 }
@@ -202,6 +201,4 @@ pub proof fn retakes_are_still_retakes(
       equivalence.chains_join(name, taken.course, own, links)
     }
   }
-
-  prove every at, taken in student.completions { seen.completions[at].names.has(taken.course) }
 }

@@ -1,12 +1,6 @@
 // Terms and lemmas for the proofs about chains in equivalence.stet.
 part of equivalence
 
-pub proof fn chain_to_itself(course: Text, links: [Equivalence]) {
-  claim has_chain(course, course, links)
-
-  within_is_a_chain(course, course, Steps { count: 0 }, links)
-}
-
 proof fn within_is_a_chain(from: Text, to: Text, steps: Steps, links: [Equivalence]) {
   claim if is_within(from, to, steps.count, links) { has_chain(from, to, links) }
 }
@@ -53,7 +47,6 @@ pub proof fn chains_join(from: Text, via: Text, to: Text, links: [Equivalence]) 
 proof fn link_is_a_chain(from: Text, to: Text, links: [Equivalence]) {
   claim if has_link(from, to, links) { has_chain(from, to, links) }
 
-  chain_to_itself(to, links)
   prove every link in links {
     if link.course == from and link.counts_as == to { has_chain(from, to, links) }
   } by {
@@ -94,16 +87,18 @@ proof fn search_adds_none(
 
   if count == 0 { return }
   search_adds_none(found, start, is_forward, links, count - 1)
-  chain_to_itself(start, links)
   name = found[count - 1]
   prove every earlier in 0..count - 1 {
     if is_step(found[earlier], name, is_forward, links) {
       is_reached(start, name, is_forward, links)
     }
   } by {
+    // Going forward, the link ends the chain.
     link_is_a_chain(found[earlier], name, links)
-    link_is_a_chain(name, found[earlier], links)
     chains_join(start, found[earlier], name, links)
+
+    // Going backward, it starts the chain.
+    link_is_a_chain(name, found[earlier], links)
     chains_join(name, found[earlier], start, links)
   }
 }
@@ -183,8 +178,6 @@ proof fn search_is_exact(
     found.has(name) == is_reached(start, name, is_forward, links)
   }
 
-  prove every link in links { stays_in(found, link.course, link.counts_as, is_forward) }
-
   search_adds_none(found.keys(), start, is_forward, links, found.size)
   prove every name: Text {
     every steps: Steps {
@@ -216,12 +209,6 @@ pub proof fn names_are_on_chains(
 ) {
   require are_names_of(names, course, term_starts_on, links)
   claim names.has(course) and every name in names { has_chain(course, name, links) }
-
-  prove every one in names {
-    every other in names {
-      if leads(one, other, term_starts_on, links) { is_step(one, other, true, links) }
-    }
-  }
 
   search_adds_none(names, course, true, links, names.size)
 }

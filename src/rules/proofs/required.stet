@@ -31,7 +31,9 @@ proof fn one_way_is_transitive(one_way: Map<Text, Set<Text>>, links: [Equivalenc
       }
     } by {
       equivalence.chains_join(from, via, to, links)
-      equivalence.chains_join(to, from, via, links)
+
+      // A chain back from `to` would give one back from `via`.
+      equivalence.chains_join(via, to, from, links)
     }
   }
 }
