@@ -1,10 +1,7 @@
 # Notes
 
 ## Open questions about the spec
-- **May a repeatable course meet a requirement for all of a list by itself?** Here it may. A need of 2 courses from BAND and THEORY is complete after BAND twice, with no THEORY. To require both, the registrar gives each a requirement. The alternative is to count each listed course once in such a requirement.
-- **Should the search run longer before it tells a student that something remains?** Here it stops after about 0.15 s for each catalog, and says so. In made-up degrees of 42 courses with no spare credit, where 14 lists in credits each took 15% of all courses, 18 of 30 finished degrees were shown as open. With 10 such lists none was. The alternative is a slower audit, which would still sometimes stop.
-- **May a registrar act as an adviser?** Here a registrar can hand out a new token for any adviser's account, and approve exceptions with it in that adviser's name. The adviser's own token then stops working. The alternative is to have people sign in through the university's own system.
-- **Is a list of one course's old and new numbers a choice?** Here it is, since a list's different courses are its different codes, and equivalences are dated and may go one way. So an earlier choice can take the course, and leave that list short with no options. To have it filled first, the registrar lists one number, and the other still counts.
+- **Should the other routes that take no body refuse one too?** Here POST of a token and each DELETE ignore any that's sent. So a token that's asked for with `{"expires_on":…}` is handed out, and never expires. The alternative is a 400, as for a completion, which would break a client that sends one today.
 
 ## Rules that must always hold
 1. I'm never audited under a catalog that I lost through an unapproved break, and approved leave never costs me one.
@@ -36,6 +33,11 @@
 - A code always means one course, and is case-sensitive. A number that's reused for a different course needs a new code.
 - A course that stands for two different ones doesn't make those two the same. Either it counts or they do, whichever gets further. With more than four such completed courses, the search may stop early.
 - Whether a requirement leaves a choice goes by its own need and list, whatever the student's exceptions and whether or not its courses are repeatable.
+- A repeatable course may meet a need for all of a list by itself.
+- A list of one course's old and new numbers is a choice.
+- The search stops after about 0.15 s for each catalog, and the audit says so.
+- A registrar hands out every token, including an adviser's.
+- Naming a course in a substitution doesn't list it. So two different courses that count as the named one can both be substitutes, unless the program lists it somewhere.
 - A course's credits aren't split, so a surplus in one requirement is lost.
 - An exception belongs to the program that the student had when it was approved, and outlasts a change of adviser.
 - The registrar may correct a catalog or a program at any time, and audits follow. A requirement that has an exception can't be removed.
