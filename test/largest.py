@@ -5,6 +5,7 @@ from concurrent.futures import ThreadPoolExecutor
 
 TOKEN = "a token for this script only"
 COURSES, COMPLETIONS, REQUIREMENTS, EXCEPTIONS = 1000, 300, 100, 200
+LADDER = 3000
 YEARS = range(2014, 2020)
 EARLIER_YEARS = range(1980, 2010)
 
@@ -119,16 +120,17 @@ def check_merged(report, merged):
 def add_ladder():
     """Adds a program that requires every course of a chain, in which each counts as the next.
     Returns a student who has passed the first of them, which lead to the most."""
-    codes = [f"L{number}" for number in range(COURSES)]
+    codes = [f"L{number}" for number in range(LADDER)]
     for code in codes:
         call("PUT", f"/courses/{code}", {"title": code})
+    for code in codes[:COMPLETIONS]:
         call("PUT", f"/courses/{code}/credits/2000-01-01", {"credits": 3})
     for higher, lower in zip(codes, codes[1:]):
         call("POST", "/equivalences", {"course": higher, "counts_as": lower})
 
-    size = COURSES // REQUIREMENTS
+    size = LADDER // REQUIREMENTS
     line = {"title": "A requirement", "need": {"courses": size}}
-    program = [{"code": f"r{at}", **line, "courses": codes[at:at + size]} for at in range(0, COURSES, size)]
+    program = [{"code": f"r{at}", **line, "courses": codes[at:at + size]} for at in range(0, LADDER, size)]
     for year in YEARS:
         call("PUT", f"/catalogs/{year}/programs/LADDER", {"requirements": program})
 

@@ -131,28 +131,34 @@ spec fn is_within(from: Text, to: Text, steps: Int, links: [Equivalence]) -> Boo
     })
 }
 
-// For each of the courses, those that it leads to one way.
-pub fn one_way_from(courses: Set<Text>, links: [Equivalence]) -> Map<Text, Set<Text>> {
-  claim every course: Text { result.has(course) == courses.has(course) }
-  claim every course, others in result {
-    every other: Text { others.has(other) == leads_one_way(course, other, links) }
+// The links, ready to be followed in either direction, whatever their dates.
+pub type Chains {
+  pub readonly links: [Equivalence],
+  forward: Map<Text, List<Text>>,
+  backward: Map<Text, List<Text>>,
+}
+  claim has_steps_of(@forward, true, @links) and has_steps_of(@backward, false, @links)
+
+pub fn Chains.new(links: [Equivalence]) -> Chains {
+  claim result.links == links
+
+  Chains { links, forward: steps_along(links, true), backward: steps_along(links, false) }
+}
+
+// The courses that one leads to, including itself, and those of them that it leads to one way.
+pub data Reach { all: Set<Text>, one_way: Set<Text> }
+
+pub fn Chains.reach_of(self, course: Text) -> Reach {
+  claim every other: Text { result.all.has(other) == has_chain(course, other, @links) }
+  claim every other: Text {
+    result.one_way.has(other) == leads_one_way(course, other, @links)
   }
 
-  (forward, backward) = (steps_along(links, true), steps_along(links, false))
+  (ahead, behind) = (reached_by(course, @forward), reached_by(course, @backward))
+  proof search_is_exact(ahead, course, @forward, true, @links)
+  proof search_is_exact(behind, course, @backward, false, @links)
 
-  var one_way = Map<Text, Set<Text>>()
-  for course in courses {
-    invariant every done, others in one_way {
-      every other: Text { others.has(other) == leads_one_way(done, other, links) }
-    }
-
-    (ahead, behind) = (reached_by(course, forward), reached_by(course, backward))
-    proof search_is_exact(ahead, course, forward, true, links)
-    proof search_is_exact(behind, course, backward, false, links)
-    one_way[course] = ahead.difference(behind)
-  }
-
-  one_way
+  Reach { one_way: ahead.difference(behind), all: ahead }
 }
 
 // The courses that are one link away from each, either the way that the links go or against it.

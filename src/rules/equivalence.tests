@@ -25,8 +25,9 @@ test "two courses that are merged into one don't count as each other" {
 test "a course leads one way to those that no chain comes back from, whatever the dates" {
   dated = Equivalence { course: "B", counts_as: "C", taken_from: 500, taken_until: 500 }
   links = renumbering("A", "B", 100) + [dated] + renumbering("C", "D", 200)
-  one_way = one_way_from(Set.of<Text>(["A", "C"]), links)
-  expect one_way.get("A")?.keys().join(" ") == "C D" and one_way.get("C")?.size == 0
+  chains = Chains(links)
+  expect chains.reach_of("A").one_way.keys().join(" ") == "C D"
+  expect chains.reach_of("C").one_way.is_empty()
 }
 
 test "a circle of equivalences ends" {

@@ -1,9 +1,7 @@
 // A course that a program requires is kept for itself. It doesn't count as a course that it only
 // leads to one way, or two required courses that lead to the same one would be taken for retakes.
-part proofs/required
-
 import ./days { Day }
-import ./equivalence { Equivalence }
+import ./equivalence { Chains, Equivalence }
 import ./history { History }
 import ./placement { Transcript }
 import ./repeats
@@ -72,15 +70,13 @@ pub fn transcript_under(
 ) -> Transcript {
   claim is_view_of(result, requirements, student, links)
 
-  one_way = equivalence.one_way_from(required_courses(requirements, student.exceptions), links)
-  proof one_way_is_transitive(one_way, links)
-
+  (required, chains) = (required_courses(requirements, student.exceptions), Chains(links))
   Transcript {
     ..student,
     // allow(slow-guard): a student has at most 300 completions, so comparing their ids is quick.
     completions: student.completions.map(taken => Completion {
       ..taken,
-      names: names_kept(taken.names, one_way),
+      names: names_kept(taken.names, required, chains),
     }),
   }
 }
@@ -104,22 +100,34 @@ fn required_courses(requirements: [Requirement], exceptions: [Exception]) -> Set
   required
 }
 
-// `one_way` has each required course, with those that it leads to one way.
-fn names_kept(names: [Text], one_way: Map<Text, Set<Text>>) -> List<Text> {
-  proved require is_transitive(one_way)
+fn names_kept(names: [Text], required: Set<Text>, chains: Chains) -> List<Text> {
   claim every name in result { names.has(name) }
   claim every name in names {
-    result.has(name) != any own in names { drops(own, name, one_way) }
+    result.has(name) != any own in names {
+      required.has(own) and equivalence.leads_one_way(own, name, chains.links)
+    }
   }
 
-  var dropped = Set<Text>()
+  var reached = Set<Text>(), dropped = Set<Text>()
   for at, name in names {
     invariant every other: Text {
-      dropped.has(other) == any own in names[..at] { drops(own, other, one_way) }
+      dropped.has(other) == any own in names[..at] {
+        required.has(own) and equivalence.leads_one_way(own, other, chains.links)
+      }
     }
 
-    // All that a dropped course leads to has been dropped with it, so a long chain is added once.
-    if not dropped.has(name) and one_way.get(name) is some(courses) { dropped.add_all(courses) }
+    invariant every other in reached {
+      any own in names[..at] {
+        required.has(own) and equivalence.has_chain(own, other, chains.links)
+      }
+    }
+
+    // A course drops nothing more than one that leads to it, so a long chain is followed once.
+    proof equivalence.one_way_is_inherited(name, chains.links)
+    if not required.has(name) or reached.has(name) { continue }
+    reach = chains.reach_of(name)
+    reached.add_all(reach.all)
+    dropped.add_all(reach.one_way)
   }
 
   names.filter(name => not dropped.has(name))

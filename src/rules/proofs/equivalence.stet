@@ -44,6 +44,22 @@ pub proof fn chains_join(from: Text, via: Text, to: Text, links: [Equivalence]) 
   }
 }
 
+// What a course leads to one way, so does each that leads to it.
+pub proof fn one_way_is_inherited(via: Text, links: [Equivalence]) {
+  claim every from: Text {
+    every to: Text {
+      if has_chain(from, via, links) and leads_one_way(via, to, links) {
+        leads_one_way(from, to, links)
+      }
+    }
+  } by {
+    chains_join(from, via, to, links)
+
+    // A chain back to `from` would give one back to `via`.
+    chains_join(to, from, via, links)
+  }
+}
+
 proof fn link_is_a_chain(from: Text, to: Text, links: [Equivalence]) {
   claim if has_link(from, to, links) { has_chain(from, to, links) }
 
