@@ -1,7 +1,8 @@
 # Notes
 
 ## Open questions about the spec
-- **Should the other routes that take no body refuse one too?** Here POST of a token and each DELETE ignore any that's sent. So a token that's asked for with `{"expires_on":…}` is handed out, and never expires. The alternative is a 400, as for a completion, which would break a client that sends one today.
+- **Has a term begun by `on`, or by today?** Here it's by `on`, as the ticket's rule says. So a forecast for a past day counts a planned term as enrolled, though it has since begun without the student. The alternative is the later of the two days, and then a past forecast couldn't be asked for again.
+- **Should a forecast stop at 300 completed courses?** Here every planned course counts, since the ticket gives just four reasons to ignore one. So a student with over 200 can be forecast to graduate on courses that the registrar couldn't record. The alternative is a fifth reason, or a higher limit.
 
 ## Rules that must always hold
 1. I'm never audited under a catalog that I lost through an unapproved break, and approved leave never costs me one.
@@ -10,11 +11,15 @@
 4. One completed course fills at most one requirement in an audit, and expired credit fills none.
 5. An audit never mixes catalogs: its requirements and its exceptions all belong to one.
 6. If my courses can be arranged to finish the degree, I'm not told that something remains. If the search has to stop early, the audit says so.
-7. Only I, my adviser and the registrar see my record. Only my adviser approves my exceptions, and only the registrar changes the rest.
+7. Only I, my adviser and the registrar see my record. Only my adviser approves my exceptions, only I and my adviser change my plan, and only the registrar changes the rest.
 8. A course of mine never fills a requirement that offers a choice while one that leaves no choice, which it would help, goes short. That holds even if the search stops early.
 9. If I passed two courses that my program requires, neither is treated as a retake of the other, unless equivalences lead from each to the other.
 10. A course that isn't repeatable earns credit once, whether I take it again under the same number or after it's renumbered.
 11. An exception that names a course covers whatever I took that counts as that course, and nothing else.
+12. If I do just as planned, and nothing else changes, my real audit under a catalog is complete on its `graduates_on`, and on no earlier day tried, unless a search stopped early.
+13. A plan never changes my real audit, enrollment or completed courses.
+14. A plan never stands in for leave, or for enrollment in a term that has begun.
+15. A plan never blocks the registrar.
 
 ## Other rules
 - Leave keeps the catalogs that a student had, and doesn't earn those that come out during it. Only a term of enrollment earns one.
@@ -45,3 +50,10 @@
 - The ids of completed courses and exceptions are random numbers of up to 15 digits, so that they say nothing of other students. Older rows keep the ids that they had.
 - An audit may use 256 MiB and 30 s. That's enough for a student who holds 15 catalogs with a program of 1 MB in each. With 20 it's a 507.
 - A student can have 300 completed courses and 200 exceptions, and a program 100 requirements. Credits have two decimal places, and dates are in the years 1900 to 2999.
+- POST of a token and each DELETE take no body or `{}`, as a completion does. Any other is a 400.
+- A plan holds 20 terms and 100 courses at most, and may have past terms. Deleting a term takes it out of every plan.
+- Deleting a plan succeeds even if there's none. Whoever may not change a plan gets the 403 or the 404, whatever their body holds.
+- A forecast tries `on`, and each later last day of a planned term, even one of leave or with no courses. A planned term that starts after `on` counts as enrolled, unless leave is recorded for it.
+- A planned course counts as if completed in its term, unless it's recorded there, the term has ended or doesn't count as enrolled, or the course has no credits in it.
+- A course that's recorded in a term that ends after `on` counts in a forecast from that term's last day, whether or not it's planned.
+- A catalog with no `audit` in a forecast has `is_best_match` true, since no search was made.
