@@ -8,7 +8,7 @@ import server/http { Created }
 import server/row
 import server/verbs { Verbs }
 import ./access { Registrar, Role }
-import ./inputs { Paging, Title }
+import ./inputs { NoBody, Paging, Title }
 
 pub fn add_routes(edit router: http.Router<Text>) {
   router.read("GET /accounts", list_accounts)
@@ -36,7 +36,7 @@ fn add_account(registrar: Registrar, edit tx: Tx, new: NewAccount) -> Created<Ad
 }
 
 // The account's last token stops working.
-fn replace_token(registrar: Registrar, edit tx: Tx, id: Int) -> http.Response {
+fn replace_token(registrar: Registrar, edit tx: Tx, id: Int, _: NoBody) -> http.Response {
   check_token_is_stored(id)
   token = auth.new_token()
   tx.must_change(
@@ -45,7 +45,7 @@ fn replace_token(registrar: Registrar, edit tx: Tx, id: Int) -> http.Response {
   http.json_with_token(201, "token", token)
 }
 
-fn revoke_token(registrar: Registrar, edit tx: Tx, id: Int) {
+fn revoke_token(registrar: Registrar, edit tx: Tx, id: Int, _: NoBody) {
   check_token_is_stored(id)
   tx.must_change("update {access.accounts(registrar)} set token_hash = null where id = {id}")
 }

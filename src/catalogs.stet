@@ -5,7 +5,7 @@ import server/db { Page, Tx }
 import server/http { SignedIn }
 import server/verbs { Verbs }
 import ./access { Registrar }
-import ./inputs { Paging, Year }
+import ./inputs { NoBody, Paging, Year }
 import ./rules/days { Day }
 import ./rules/rights { Catalog }
 
@@ -43,6 +43,6 @@ fn put_catalog(registrar: Registrar, edit tx: Tx, year: Year, catalog: CatalogBo
     """)
 }
 
-fn delete_catalog(registrar: Registrar, edit tx: Tx, year: Year) {
+fn delete_catalog(registrar: Registrar, edit tx: Tx, year: Year, _: NoBody) {
   tx.must_change("delete from {access.editable_catalogs(registrar)} where year = {year}")
 }

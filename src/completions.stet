@@ -9,7 +9,7 @@ import ./access { Record, Registrar }
 import ./clock
 import ./courses
 import ./enrollment
-import ./inputs { Code }
+import ./inputs { Code, NoBody }
 import ./rules/credit
 import ./rules/history { ChangeOf, Completed, History, Stored }
 import ./terms { Term }
@@ -41,20 +41,7 @@ fn show_completions(caller: SignedIn<Text>, edit tx: Tx, id: Int) -> Completions
   Completions { items: history_of(edit tx, access.open_record(edit tx, caller, id)).completed() }
 }
 
-// The path says it all. A body that says more, such as a grade, is refused and not ignored.
-data NoFields is Json {}
-
-fn put_completion(
-  registrar: Registrar,
-  edit tx: Tx,
-  id: Int,
-  term: Code,
-  course: Code,
-  body: http.Body,
-  fields: http.Later<NoFields>,
-) {
-  if not body.bytes.is_empty() { _ = fields.read() }
-
+fn put_completion(registrar: Registrar, edit tx: Tx, id: Int, term: Code, course: Code, _: NoBody) {
   record = access.open_record(edit tx, http.caller_of_staff(registrar), id)
   taken_in = error.found(tx.find<Term>(access.terms(), term))
   courses.check_found(edit tx, course)
@@ -83,7 +70,14 @@ fn put_completion(
   }
 }
 
-fn delete_completion(registrar: Registrar, edit tx: Tx, id: Int, term: Code, course: Code) {
+fn delete_completion(
+  registrar: Registrar,
+  edit tx: Tx,
+  id: Int,
+  term: Code,
+  course: Code,
+  _: NoBody,
+) {
   tx.must_change("""
     delete from {access.editable_completions(registrar)}
     where student_id = {id} and term = {term} and course = {course}

@@ -5,7 +5,7 @@ import server/db { Tx }
 import server/http { SignedIn }
 import server/verbs { Verbs }
 import ./access { Record, Registrar }
-import ./inputs { Code }
+import ./inputs { Code, NoBody }
 import ./rules/rights { Enrollment }
 import ./terms
 
@@ -51,7 +51,7 @@ fn put_enrollment(registrar: Registrar, edit tx: Tx, id: Int, term: Code, body: 
     """)
 }
 
-fn delete_enrollment(registrar: Registrar, edit tx: Tx, id: Int, term: Code) {
+fn delete_enrollment(registrar: Registrar, edit tx: Tx, id: Int, term: Code, _: NoBody) {
   table = access.editable_enrollments(registrar)
   tx.must_change("delete from {table} where student_id = {id} and term = {term}")
 }

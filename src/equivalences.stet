@@ -8,7 +8,7 @@ import server/row
 import server/verbs { Verbs }
 import ./access { Registrar }
 import ./courses
-import ./inputs { Code, Paging }
+import ./inputs { Code, NoBody, Paging }
 import ./rules/days { Day }
 import ./rules/equivalence { Equivalence }
 
@@ -88,6 +88,6 @@ fn insert(registrar: Registrar, edit tx: Tx, link: Equivalence) -> Int {
     """))
 }
 
-fn delete_equivalence(registrar: Registrar, edit tx: Tx, id: Int) {
+fn delete_equivalence(registrar: Registrar, edit tx: Tx, id: Int, _: NoBody) {
   tx.must_change("delete from {access.editable_equivalences(registrar)} where id = {id}")
 }

@@ -8,7 +8,7 @@ import server/row
 import server/verbs { Verbs }
 import ./access { Record }
 import ./courses
-import ./inputs { Code, Year }
+import ./inputs { Code, NoBody, Year }
 import ./programs
 import ./rules/days { Day }
 import ./rules/requirement { Exception, ExceptionKind }
@@ -101,7 +101,7 @@ fn check_makes_sense(edit tx: Tx, program: Str, new: NewException) {
   if new.course is some(course) { courses.check_exists(edit tx, "course", course) }
 }
 
-fn withdraw(caller: SignedIn<Text>, edit tx: Tx, id: Int, exception: Int) {
+fn withdraw(caller: SignedIn<Text>, edit tx: Tx, id: Int, exception: Int, _: NoBody) {
   record = access.open_record(edit tx, caller, id)
   tx.must_change("delete from {access.editable_exceptions(caller, record)} where id = {exception}")
 }

@@ -1,4 +1,6 @@
 // What several routes read from a request.
+import json { Json }
+import server/http { Input }
 import server/owned
 
 const code_bytes = ascii_set_where(c => c.is_letter() or c.is_digit() or c is '-' | '_' | '.')
@@ -18,3 +20,19 @@ pub type Year = Int where 1900 <= it <= 2999
 
 // A list's `after` and `limit`.
 pub type Paging = owned.Wanted<100>
+
+// For a route whose path says it all. It takes no body, or `{}`. One that says more, such as a
+// grade or an expiry, is refused and not ignored.
+pub type NoBody {}
+
+data NoFields is Json {}
+
+pub NoBody is Input {
+  source = :body
+
+  fn read(request: http.Request, name: Str) -> NoBody {
+    sent = request.any_sent()
+    if not sent.body().is_empty() { _ = sent.read<NoFields>(name) }
+    NoBody {}
+  }
+}

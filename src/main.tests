@@ -191,6 +191,52 @@ test "no record is saved from a body that says anything which the service doesn'
   })
 }
 
+// Each other route that takes no body, in an order that lets each succeed.
+const without_body: List<(Str, Str)> = [
+  ("POST", "/accounts/2/token"),
+  ("DELETE", "/accounts/2/token"),
+  ("DELETE", "/students/2/exceptions/:exception"),
+  ("DELETE", "/students/2/completions/2024FA/CS101"),
+  ("DELETE", "/students/2/enrollment/2024FA"),
+  ("DELETE", "/terms/2024FA"),
+  ("DELETE", "/equivalences/1"),
+  ("DELETE", "/catalogs/2024/programs/BA-ART"),
+  ("DELETE", "/catalogs/2030"),
+]
+
+test "a token's POST and each DELETE take no body or an empty one, and refuse any other" {
+  with_university(() => {
+    (ann, ada) = students.add("ann")
+    expect enrollment.put(ann.id, "2024FA").status() == 204
+    expect completions.put(ann.id, "2024FA", "CS101").status() == 204
+    waiver = exceptions.send(ada.client, ann.id, 2024, "free", exceptions.waiver).int_at("id")
+    equivalences.add("CS101", counts_as: "CS110")
+    catalogs.add(2030)
+
+    good = each("", `{}`)
+    for (method, route) in without_body {
+      client = if route.ends_with(":exception") { ada.client } else { registrar() }
+      path = route.replace(":exception", "{waiver}")
+      before = whole_tables.map(query => test_db.rows(query))
+      for body in [`{"term":"2024FA"}`, `{"term":null}`, "[]", "null", " ", "term=2024FA"] {
+        expect client.call(method, path, body).status() == 400
+      }
+
+      expect whole_tables.map(query => test_db.rows(query)) == before
+      expect client.call(method, path, good).status() is 201 | 204
+      expect whole_tables.map(query => test_db.rows(query)) != before
+    }
+  })
+}
+
+test "a token that's asked for with an expiry is refused, and the old one still works" {
+  with_server(() => {
+    ann = add_person("ann", "student")
+    reply = registrar().post("/accounts/{ann.id}/token", `{"expires_on":"2027-02-01"}`)
+    expect reply.status() == 400 and ann.client.get("/terms").status() == 200
+  })
+}
+
 const registrar_routes: List<Text> = [
   "/accounts/*",
   "PUT DELETE /terms/*",

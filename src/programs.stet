@@ -7,7 +7,7 @@ import server/db { Page, Tx }
 import server/http { SignedIn }
 import server/verbs { Verbs }
 import ./access { Registrar }
-import ./inputs { Code, Paging, Title, Year }
+import ./inputs { Code, NoBody, Paging, Title, Year }
 import ./rules/credit { Credits, Years }
 import ./rules/requirement { Amount, Requirement }
 import ./rules/rights { Catalog }
@@ -165,7 +165,7 @@ fn check_courses_exist(edit tx: Tx, requirements: [NewRequirement]) {
   }
 }
 
-fn delete_program(registrar: Registrar, edit tx: Tx, year: Year, program: Code) {
+fn delete_program(registrar: Registrar, edit tx: Tx, year: Year, program: Code, _: NoBody) {
   table = access.editable_requirements(registrar)
   tx.must_change("delete from {table} where catalog = {year} and program = {program}")
 }

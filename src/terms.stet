@@ -6,7 +6,7 @@ import server/db { Page, Tx }
 import server/http { SignedIn }
 import server/verbs { Verbs }
 import ./access { Registrar }
-import ./inputs { Code, Paging }
+import ./inputs { Code, NoBody, Paging }
 import ./rules/days { Day }
 
 pub fn add_routes(edit router: http.Router<Text>) {
@@ -42,6 +42,6 @@ fn put_term(registrar: Registrar, edit tx: Tx, code: Code, term: TermBody) {
     """)
 }
 
-fn delete_term(registrar: Registrar, edit tx: Tx, code: Code) {
+fn delete_term(registrar: Registrar, edit tx: Tx, code: Code, _: NoBody) {
   tx.must_change("delete from {access.editable_terms(registrar)} where code = {code}")
 }
