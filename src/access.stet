@@ -129,7 +129,7 @@ pub fn students(caller: SignedIn<Text>) -> sql.Rows<Student> {
 pub fn editable_students(_: Registrar) -> sql.Writable<Students, sql.Everyone> { Students.rows() }
 
 // Shows that the viewer may read this student's record. Apart from the registrar's own functions,
-// nothing gives a student's enrollment, completions or exceptions without one.
+// nothing gives a student's enrollment, completions, exceptions or plan without one.
 pub check Record { pub readonly student: Student, viewer_id: Int, is_registrar: Bool }
   where is_registrar or viewer_id == student.id or student.adviser_id == viewer_id
 
@@ -225,4 +225,27 @@ pub fn editable_exceptions(
   }
 
   Exceptions.rows().restrict_to("student_id = {record.student.id}")
+}
+
+pub type PlannedTerms {}
+PlannedTerms is tables.Shared { name = "planned_term" }
+
+pub fn planned_terms(record: Record) -> sql.Rows<PlannedTerms> {
+  PlannedTerms.rows().where("student_id = {record.student.id}").read_only()
+}
+
+// The student and their adviser change these. The registrar may only read them.
+pub fn editable_planned_terms(
+  caller: SignedIn<Text>,
+  record: Record,
+) -> sql.Writable<PlannedTerms, sql.Everyone> {
+  claim succeeds
+    == (caller.id.to_int() == some(record.student.id) or is_adviser(caller, record.student))
+
+  me = account_id(caller)
+  if record.student.id != me and record.student.adviser_id != me {
+    fail error.forbidden("only the student and their adviser may do that")
+  }
+
+  PlannedTerms.rows().restrict_to("student_id = {record.student.id}")
 }

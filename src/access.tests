@@ -6,6 +6,7 @@ import ./courses
 import ./enrollment
 import ./exceptions
 import ./main { Person, add_person, registrar, test_keys, with_server }
+import ./plans
 import ./programs
 import ./students
 
@@ -17,6 +18,7 @@ fn give_record(ann: Person, ada: Person) -> Reply {
   expect enrollment.put(ann.id, "2024FA").status() == 204
   expect enrollment.put(ann.id, "2025SP", "approved_leave").status() == 204
   expect completions.put(ann.id, "2024FA", "CS101").status() == 204
+  expect plans.put(ann, ["2025SP CS101"]).status() == 204
   approved = exceptions.send(ada.client, ann.id, 2024, "free", exceptions.waiver)
   expect approved.status() == 201
   approved

@@ -183,5 +183,18 @@ pub Migrations is db.Schema {
           add constraint admin_has_no_stored_token check (id <> 1 or token_hash is null)
         """,
     ),
+
+    // A plan never blocks the registrar, so a term that's deleted leaves every plan.
+    db.step(
+      "create_planned_term",
+      """
+        create table planned_term (
+          student_id bigint not null references student,
+          term text not null references term on delete cascade,
+          courses text[] not null,
+          primary key (student_id, term));
+        create index planned_term_by_term on planned_term (term)
+        """,
+    ),
   ]
 }

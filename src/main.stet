@@ -15,6 +15,7 @@ import ./access { Role }
 import ./accounts
 import ./database
 import ./audits
+import ./plans
 import ./exceptions
 import ./completions
 import ./enrollment
@@ -37,6 +38,7 @@ fn add_routes(edit router: http.Router<Text>) {
   completions.add_routes(edit router)
   exceptions.add_routes(edit router)
   audits.add_routes(edit router)
+  plans.add_routes(edit router)
   router.health("/healthz", () => true)
 }
 

@@ -138,6 +138,7 @@ const whole_tables: List<Sql> = [
   "select saved::text from enrollment saved",
   "select saved::text from completion saved",
   "select saved::text from exception saved",
+  "select saved::text from planned_term saved",
 ]
 
 // Each way to save a record, with a body that it accepts. Ann is student 2, and is enrolled in
@@ -166,6 +167,7 @@ const saves: List<(Str, Str, Str)> = [
     "/students/2/exceptions",
     `{"catalog":2024,"requirement":"free","kind":"waiver","reason":"Agreed"}`,
   ),
+  ("PUT", "/students/2/plan", `{"terms":[{"term":"2025SP","courses":["CS110"]}]}`),
   ("PUT", "/students/2", `{"program":"BA-ART"}`),
 ]
 
@@ -174,7 +176,8 @@ test "no record is saved from a body that says anything which the service doesn'
     (ann, ada) = students.add("ann")
     expect enrollment.put(ann.id, "2024FA").status() == 204
     for (method, path, good) in saves {
-      client = if path.ends_with("/exceptions") { ada.client } else { registrar() }
+      is_advisers = path.ends_with("/exceptions") or path.ends_with("/plan")
+      client = if is_advisers { ada.client } else { registrar() }
       fields = good[1..good.size - 1]
       var bodies: List<Text> = ["[]", "[{good}]", "{good}{good}", "null", `""`, " ", "grade=F"]
       for unknown in [`"grade":"F"`, `"grade":null`, `"":{}`] {
@@ -262,6 +265,8 @@ fn set_up_pair(name: Str) -> Customer {
     expect exceptions.send(adviser.client, student.id, 2024, "free", details).status() == 201
   }
 
+  expect plans.put(student, ["2025SP CS110"]).status() == 204
+
   // The test copies these requests, which it can't make up by itself.
   expect equivalences.renumber("CS101", "CS110", "2025-08-01").status() == 201
   expect courses.set_credits("CS110", "2025-08-01", "4").status() == 204
@@ -279,7 +284,11 @@ fn set_up_pair(name: Str) -> Customer {
     people: [adviser.client, student.client],
     staff: [registrar()],
     staff_only: registrar_routes,
-    never_changes: [([student.client], "select * from exception")],
+    never_changes: [
+      ([student.client], "select * from exception"),
+      ([adviser.client, student.client], "select * from enrollment"),
+      ([adviser.client, student.client], "select * from completion"),
+    ],
   }
 }
 
