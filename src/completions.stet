@@ -1,6 +1,7 @@
 // The courses that each student has completed.
 import error
 import json { Json }
+import sql { Row }
 import server/db { Tx }
 import server/http { SignedIn }
 import server/row
@@ -11,7 +12,9 @@ import ./courses
 import ./enrollment
 import ./inputs { Code, NoBody }
 import ./rules/credit
+import ./rules/days { Day }
 import ./rules/history { ChangeOf, Completed, History, Stored }
+import ./rules/origin
 import ./terms { Term }
 
 pub fn add_routes(edit router: http.Router<Text>) {
@@ -22,13 +25,23 @@ pub fn add_routes(edit router: http.Router<Text>) {
 
 const most_completions = 300
 
+data Saved is Row { id: Int, course: Text, term: Text, starts_on: Day, ends_on: Day }
+
 // Its rows are oldest first.
 pub fn history_of(edit tx: Tx, record: Record) -> History {
-  rows = tx.all<Stored>("""
+  saved = tx.all<Saved>("""
     select completion.id, completion.course, completion.term, term.starts_on, term.ends_on
     from {access.completions(record)} join {access.terms()} on term.code = completion.term
     order by term.starts_on, completion.course
     """)
+
+  rows = saved.map(each => Stored {
+    id: origin.recorded(each.id),
+    course: each.course,
+    term: each.term,
+    starts_on: each.starts_on,
+    ends_on: each.ends_on,
+  })
 
   codes = rows.map(each => copy each.course)
   changes = tx.all<ChangeOf>("select * from {access.credit_changes()} where course = any({codes})")

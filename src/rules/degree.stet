@@ -5,6 +5,7 @@ part specs/degree, proofs/degree
 import json { Json }
 import ./credit { Credits }
 import ./days { Day }
+import ./origin { CompletionId }
 import ./placement { Transcript }
 import ./repeats
 import ./requirement { Amount, Completion, Fit, Requirement }
@@ -21,7 +22,7 @@ pub data Line is Json {
   options: List<Text>?,  // Listed courses that are left to take. It's none if any course will do.
 }
 
-pub data Unused is Json { id: Int, course: Text, term: Text, credits: Credits }
+pub data Unused is Json { id: CompletionId, course: Text, term: Text, credits: Credits }
 
 pub data Audit is Json {
   is_complete: Bool,
@@ -81,7 +82,7 @@ fn first_expiry(lines: [Line]) -> Day? {
 fn line_for(
   wanted: Requirement,
   position: Int,
-  requirement_of: Map<Int, Int>,
+  requirement_of: Map<CompletionId, Int>,
   student: Transcript,
   on: Day,
 ) -> Line {
@@ -124,7 +125,7 @@ fn line_for(
 fn counted_at(
   position: Int,
   wanted: Requirement,
-  requirement_of: Map<Int, Int>,
+  requirement_of: Map<CompletionId, Int>,
   student: Transcript,
   on: Day,
 ) -> List<Fit> {

@@ -6,6 +6,7 @@ import ./equivalence { Equivalence }
 import ./history { ChangeOf, History, Stored }
 import ./placement { transcript }
 import ./requirement { Exception, completed, needing }
+import ./origin
 
 // Three catalogs of 100 days each, and a student who enrolled under each and then stopped.
 fn three_years() -> Records {
@@ -114,7 +115,14 @@ fn ModelRecord.audits(self, programs: [List<ModelNeed>]) -> List<Audit> {
   var saved = History { rows: [], changes: [] }
   for id, course in @courses {
     (starts_on, ends_on) = (day("{course.year}-01-10"), day("{course.year}-03-01"))
-    saved.rows.push(Stored { id, course: course.letter, term: "{course.year}", starts_on, ends_on })
+    saved.rows.push(Stored {
+      id: origin.recorded(id),
+      course: course.letter,
+      term: "{course.year}",
+      starts_on,
+      ends_on,
+    })
+
     change = CreditChange { effective_on: starts_on, credits: Credits(course.credits) }
     saved.changes.push(ChangeOf { course: course.letter, change })
   }

@@ -7,18 +7,19 @@ import ./credit { CreditChange, Credits }
 import ./days { Day }
 import ./degree { Audit }
 import ./equivalence { Equivalence }
+import ./origin { CompletionId }
 import ./placement { Completions }
 import ./requirement { Completion }
 
 // A completion, with the first and last days of its term.
-pub data Stored is Row { id: Int, course: Text, term: Text, starts_on: Day, ends_on: Day }
+pub data Stored { id: CompletionId, course: Text, term: Text, starts_on: Day, ends_on: Day }
 pub data ChangeOf is Row { course: Text, change: CreditChange }
 
 // One student's completions, and every change of those courses' credits.
 pub data History { rows: List<Stored>, changes: List<ChangeOf> }
 
 pub data Completed is Json {
-  id: Int,
+  id: CompletionId,
   course: Text,
   term: Text,
   starts_on: Day,

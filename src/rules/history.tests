@@ -5,8 +5,8 @@ fn change(course: Str, effective_on: Day, credits: Credits) -> ChangeOf {
 test "a completion has its own course's credits and equivalences, as of its term's first day" {
   history = History {
     rows: [
-      Stored { id: 7, course: "A", term: "T1", starts_on: 100, ends_on: 150 },
-      Stored { id: 3, course: "A", term: "T2", starts_on: 200, ends_on: 250 },
+      Stored { id: origin.recorded(7), course: "A", term: "T1", starts_on: 100, ends_on: 150 },
+      Stored { id: origin.recorded(3), course: "A", term: "T2", starts_on: 200, ends_on: 250 },
     ],
     changes: [change("A", 101, 4), change("B", 100, 9), change("A", 0, 3)],
   }

@@ -3,6 +3,7 @@ part proofs/placement
 
 import ./days { Day }
 import ./matching { Fills, Problem }
+import ./origin { CompletionId }
 import ./repeats { Groupings }
 import ./requirement { Amount, Completion, Exception, Requirement }
 import ./search { Budget, Matching }
@@ -17,13 +18,13 @@ pub type Completions = List<Completion>
 pub data Transcript { completions: Completions, exceptions: List<Exception>, repeatable: Set<Text> }
 
 pub data Placement {
-  requirement_of: Map<Int, Int>,  // From a completion's id to its requirement's position.
+  requirement_of: Map<CompletionId, Int>,  // From a completion's id to its requirement's position.
   is_best: Bool,
 }
 
 // For claims. A course is only put where it may count on that day.
 pub spec fn puts_what_counts(
-  requirement_of: Map<Int, Int>,
+  requirement_of: Map<CompletionId, Int>,
   requirements: [Requirement],
   student: Transcript,
   on: Day,
@@ -38,7 +39,7 @@ pub spec fn puts_what_counts(
 
 // For claims. No two attempts at one course are both placed.
 pub spec fn puts_no_retake(
-  requirement_of: Map<Int, Int>,
+  requirement_of: Map<CompletionId, Int>,
   requirements: [Requirement],
   student: Transcript,
 ) -> Bool {
@@ -55,7 +56,7 @@ pub spec fn puts_no_retake(
 pub spec fn total_at(
   position: Int,
   need: Amount,
-  requirement_of: Map<Int, Int>,
+  requirement_of: Map<CompletionId, Int>,
   completions: [Completion],
 ) -> Int {
   completions.sum(taken => if requirement_of.get(taken.id) == some(position) {
@@ -68,7 +69,7 @@ pub spec fn total_at(
 // For claims. A course that would help this requirement isn't put where there's more choice.
 pub spec fn loses_no_course(
   wanted: Requirement,
-  requirement_of: Map<Int, Int>,
+  requirement_of: Map<CompletionId, Int>,
   requirements: [Requirement],
   student: Transcript,
   on: Day,
@@ -123,7 +124,7 @@ pub fn place(
   Placement { requirement_of, is_best: best.is_best }
 }
 
-fn by_id(picks: [Attempt?], positions: [Int], completions: Completions) -> Map<Int, Int> {
+fn by_id(picks: [Attempt?], positions: [Int], completions: Completions) -> Map<CompletionId, Int> {
   proved require are_distinct(picks, positions.size, completions.size)
   proved require positions.all_distinct(position => position)
   claim is_map_of(result, picks, positions, completions)
@@ -135,7 +136,7 @@ fn by_id(picks: [Attempt?], positions: [Int], completions: Completions) -> Map<I
     }
   }
 
-  var requirement_of = Map<Int, Int>()
+  var requirement_of = Map<CompletionId, Int>()
   for course, pick in picks {
     invariant is_map_of(requirement_of, picks[..course], positions, completions)
 

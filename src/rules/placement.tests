@@ -112,8 +112,12 @@ fn offers_a_choice(wanted: Requirement) -> Bool {
 }
 
 // The ids of the courses that fill a choice, though a requirement that leaves none lacks them.
-fn misspent(requirements: [Requirement], student: Transcript, placement: Placement) -> List<Int> {
-  var ids = List<Int>()
+fn misspent(
+  requirements: [Requirement],
+  student: Transcript,
+  placement: Placement,
+) -> List<CompletionId> {
+  var ids = List<CompletionId>()
   for position, wanted in requirements {
     if offers_a_choice(wanted) or wanted.is_waived(student.exceptions) { continue }
     fits = student.completions.filter_map(taken => wanted.fit(taken, student.exceptions))

@@ -3,6 +3,7 @@ import json { Json }
 import sql { Row }
 import ./credit { Credits, Years }
 import ./days { Day }
+import ./origin { CompletionId }
 
 pub type Amount = courses(Int) | credits(Credits)
 pub Amount is Json
@@ -45,7 +46,7 @@ pub fn Requirement.freedom(self) -> Freedom {
 }
 
 pub data Completion {
-  id: Int,
+  id: CompletionId,
   course: Text,
   term: Text,
   term_ends_on: Day,
@@ -75,7 +76,7 @@ fn Exception.is_for(self, requirement: Requirement) -> Bool {
 
 // A completed course, as it counts for one requirement.
 pub data Fit is Json {
-  id: Int,
+  id: CompletionId,
   course: Text,
   term: Text,
   credits: Credits,

@@ -7,7 +7,7 @@ pub fn completed(
   credits: Credits = 3,
 ) -> Completion {
   Completion {
-    id,
+    id: origin.recorded(id),
     course: names[0],
     term: ended,
     term_ends_on: day(ended),

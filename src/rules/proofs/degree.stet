@@ -4,7 +4,7 @@ part of degree
 spec fn takes_only_what_counts(
   wanted: Requirement,
   position: Int,
-  requirement_of: Map<Int, Int>,
+  requirement_of: Map<CompletionId, Int>,
   student: Transcript,
   on: Day,
 ) -> Bool {

@@ -103,7 +103,7 @@ spec fn are_distinct(picks: [Attempt?], requirements: Int, completions: Int) -> 
 
 // The map has the picks, and nothing else.
 spec fn is_map_of(
-  requirement_of: Map<Int, Int>,
+  requirement_of: Map<CompletionId, Int>,
   picks: [Attempt?],
   positions: [Int],
   completions: [Completion],
@@ -174,8 +174,8 @@ spec fn has_all_that_helps(
 proof fn one_more_placed(
   position: Int,
   need: Amount,
-  before: Map<Int, Int>,
-  after: Map<Int, Int>,
+  before: Map<CompletionId, Int>,
+  after: Map<CompletionId, Int>,
   completions: [Completion],
   at: Int,
 ) {

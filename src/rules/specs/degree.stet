@@ -106,7 +106,7 @@ pub spec fn share_no_course(lines: [Line]) -> Bool {
   }
 }
 
-spec fn is_counted(lines: [Line], id: Int) -> Bool {
+spec fn is_counted(lines: [Line], id: CompletionId) -> Bool {
   any line in lines {
     any fit in line.courses { fit.id == id }
   }
