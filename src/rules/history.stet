@@ -44,12 +44,16 @@ pub spec fn History.was_worth(self, row: Stored, credits: Credits) -> Bool {
   }
 }
 
+// Returns none if the row's course had no credits when its term started.
+pub fn History.credits_if_any(self, row: Stored) -> Credits? {
+  own = @changes.filter(of => of.course == row.course).map(of => of.change)
+  credit.credits_in_term(own, row.starts_on)
+}
+
 fn History.credits_of(self, row: Stored) -> Credits {
   claim @was_worth(row, result)
 
-  own = @changes.filter(of => of.course == row.course).map(of => of.change)
-  credit.credits_in_term(own, row.starts_on)
-    else panic("a completed course had credits in its term")
+  @credits_if_any(row) else panic("a completed course had credits in its term")
 }
 
 pub fn History.completed(self) -> List<Completed> {
