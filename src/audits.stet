@@ -132,9 +132,7 @@ fn load(edit tx: Tx, record: Record, program: Str, on: Day) -> Records {
 
   catalogs = tx.all<Catalog>("select * from {access.catalogs()} order by starts_on")
   terms = enrollment.calendar_of(edit tx, record)
-  usable = catalogs.filter(catalog => {
-    rights.right_to(catalog, terms, on) is some(right) and on <= right.last_day
-  })
+  usable = catalogs.filter(catalog => rights.is_usable(catalog, terms, on))
 
   saved = completions.history_of(edit tx, record)
   links = equivalences.reached_from(edit tx, saved.rows.map(row => copy row.course))

@@ -118,7 +118,7 @@ pub fn options(records: Records, on: Day) -> Options {
   }
 }
 
-fn if_available(catalog: Catalog, records: Records, on: Day) -> Available? {
+pub fn if_available(catalog: Catalog, records: Records, on: Day) -> Available? {
   claim if result is some(option) {
     option.catalog == catalog.year and is_under(option, catalog, records, on)
   }
@@ -143,7 +143,7 @@ fn if_available(catalog: Catalog, records: Records, on: Day) -> Available? {
   }
 }
 
-fn if_unavailable(catalog: Catalog, records: Records, on: Day) -> Unavailable? {
+pub fn if_unavailable(catalog: Catalog, records: Records, on: Day) -> Unavailable? {
   claim if result is some(lost) {
     lost.catalog == catalog.year and explains(lost, catalog, records, on)
   }

@@ -134,3 +134,9 @@ pub fn right_to(catalog: Catalog, terms: [Term], today: Day) -> Right? {
 
   Right { last_day: catalog.usable_until, missed_term: none }
 }
+
+pub fn is_usable(catalog: Catalog, terms: [Term], on: Day) -> Bool {
+  claim result == may_use(catalog, terms, on)
+
+  right_to(catalog, terms, on) is some(right) and on <= right.last_day
+}
