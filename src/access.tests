@@ -74,6 +74,8 @@ test "no reply to an outsider depends on a student's record" {
       "/students?limit=1",
       "/students/{ann.id}/audit?program=BA-ART",
       "/students/{ann.id}/audit?program=NONE",
+      "/students/{ann.id}/forecast?program=BA-ART",
+      "/students/{ann.id}/forecast?program=NONE",
     ])
   })
 }

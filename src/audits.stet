@@ -26,7 +26,12 @@ pub fn add_routes(edit router: http.Router<Text>) {
 }
 
 // Another day than today, or another program than the student's own.
-data WhatIf is http.Query { on: Day? = none, program: Code? = none }
+pub data WhatIf is http.Query { on: Day? = none, program: Code? = none }
+
+pub fn WhatIf.program_and_day(self, edit tx: Tx, record: Record) -> (Text, Day) {
+  if @program is some(other) { programs.check_exists(edit tx, other) }
+  (Text(@program else record.student.program), @on else clock.today(edit tx))
+}
 
 data Report is Json {
   student_id: Int,
@@ -77,9 +82,7 @@ fn show_audit(caller: SignedIn<Text>, request: http.Request, id: Int, what_if: W
 
   (program, on, records) = db.snapshot(tx => {
     record = access.open_record(edit tx, caller, id)
-    if what_if.program is some(other) { programs.check_exists(edit tx, other) }
-    program = Text(what_if.program else record.student.program)
-    on = what_if.on else clock.today(edit tx)
+    (program, on) = what_if.program_and_day(edit tx, record)
     (program, on, load(edit tx, record, program, on))
   })
 

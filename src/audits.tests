@@ -148,7 +148,7 @@ test "an audit follows a chain of numbers, and counts a retake once at its own c
   })
 }
 
-fn listing(code: Str, need: Amount, listed: [Str], years: Int? = none) -> Text {
+pub fn listing(code: Str, need: Amount, listed: [Str], years: Int? = none) -> Text {
   var body = json.object().put("code", code).put("title", code).put("need", need)
   if years is some(limit) { body = body.put("max_age_years", limit) }
   body.put("courses", listed.map(course => Text(course))).finish()
@@ -303,7 +303,7 @@ test "a course that stands for two others doesn't make those two count as one" {
 }
 
 // A requirement that's named for a course, and needs just that course.
-fn only(course: Str) -> Text { listing(course.lower_ascii(), :courses(1), [course]) }
+pub fn only(course: Str) -> Text { listing(course.lower_ascii(), :courses(1), [course]) }
 
 fn unused(report: Reply) -> Text {
   path = "available.0.audit.unused"

@@ -4,7 +4,7 @@ import ./main { registrar, test_keys, with_server }
 
 with scenarios, Keys, KeyChecks = test_keys()
 
-fn put(year: Int, starts_on: Str, ends_on: Str, usable_until: Str) -> Reply {
+pub fn put(year: Int, starts_on: Str, ends_on: Str, usable_until: Str) -> Reply {
   body = json.object().put("starts_on", starts_on).put("ends_on", ends_on)
   registrar().put("/catalogs/{year}", body.put("usable_until", usable_until).finish())
 }

@@ -27,8 +27,8 @@ const most_completions = 300
 
 data Saved is Row { id: Int, course: Text, term: Text, starts_on: Day, ends_on: Day }
 
-// Its rows are oldest first.
-pub fn history_of(edit tx: Tx, record: Record) -> History {
+// Its rows are oldest first. It has the changes of their credits, and of the `planned` courses'.
+pub fn history_of(edit tx: Tx, record: Record, planned: [Text] = []) -> History {
   saved = tx.all<Saved>("""
     select completion.id, completion.course, completion.term, term.starts_on, term.ends_on
     from {access.completions(record)} join {access.terms()} on term.code = completion.term
@@ -43,7 +43,7 @@ pub fn history_of(edit tx: Tx, record: Record) -> History {
     ends_on: each.ends_on,
   })
 
-  codes = rows.map(each => copy each.course)
+  codes = rows.map(each => copy each.course) + planned
   changes = tx.all<ChangeOf>("select * from {access.credit_changes()} where course = any({codes})")
   History { rows, changes }
 }

@@ -15,6 +15,7 @@ import ./access { Role }
 import ./accounts
 import ./database
 import ./audits
+import ./forecasts
 import ./plans
 import ./exceptions
 import ./completions
@@ -39,6 +40,7 @@ fn add_routes(edit router: http.Router<Text>) {
   exceptions.add_routes(edit router)
   audits.add_routes(edit router)
   plans.add_routes(edit router)
+  forecasts.add_routes(edit router)
   router.health("/healthz", () => true)
 }
 

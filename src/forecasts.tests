@@ -1,0 +1,248 @@
+import keys { KeyChecks }
+import server/scenarios { Reply }
+import ./audits { listing, only }
+import ./catalogs
+import ./main { Person, registrar, test_keys, with_server }
+import ./students
+import ./terms
+
+with scenarios, Keys, KeyChecks = test_keys()
+
+// The program needs A and B in 2025, A, B and C in 2026, and A and C in 2027. Ann was enrolled from
+// 2025FA to 2026FA, and passed A in 2025FA.
+fn set_up_ann() -> (Person, Person) {
+  for code in ["A", "B", "C"] { courses.add(code) }
+  for (year, needed) in [(2025, "A B"), (2026, "A B C"), (2027, "A C")] {
+    next = year + 1
+    expect terms.put("{year}FA", "{year}-08-25", "{year}-12-15").status() == 204
+    expect terms.put("{next}SP", "{next}-01-12", "{next}-05-15").status() == 204
+
+    limit = if year == 2025 { "2027-07-31" } else { "2033-07-31" }
+    expect catalogs.put(year, "{year}-08-01", "{next}-07-31", limit).status() == 204
+    requirements = needed.words().map(course => only(course))
+    expect programs.put(year, requirements.map(each => each[..])).status() == 204
+  }
+
+  expect terms.put("2027SU", "2027-06-01", "2027-07-25", is_required: false).status() == 204
+  (ann, ada) = students.add("ann")
+  for term in ["2025FA", "2026SP", "2026FA"] { expect enrollment.put(ann.id, term).status() == 204 }
+  expect completions.put(ann.id, "2025FA", "A").status() == 204
+  (ann, ada)
+}
+
+fn make_plan(student: Person, lines: [Str]) { expect plans.put(student, lines).status() == 204 }
+
+fn ask(student: Person, on: Str = "2027-01-07", program: Str = "") -> Reply {
+  student.client.get("/students/{student.id}/forecast?on={on}&program={program}")
+}
+
+// Each catalog's fields in the order written, without its audit.
+fn outcomes(report: Reply) -> List<Text> {
+  List.filled_by(report.int_at("catalogs.size"), at => {
+    path = "catalogs.{at}"
+    (fields, audit) = report.json_at(path).cut_text(`"audit":`)
+    expect (audit is not none) == fields.contains("audited_on")
+    expect report.json_at("{path}.is_best_match") == "true"
+
+    var words: List<Text> = [report.json_at("{path}.catalog")]
+    for (name, label) in [
+      ("graduates_on", "graduates "),
+      ("reason", ""),
+      ("usable_until", "until "),
+      ("missed_term", "misses "),
+      ("audited_on", "audited "),
+    ] {
+      if fields.contains("\"{name}\"") { words.push(label + report.text_at("{path}.{name}")) }
+    }
+
+    words.join(" ")
+  })
+}
+
+// The requirements of which something remains, in the audit of the catalog at this position.
+fn lacking(report: Reply, at: Int) -> Text {
+  path = "catalogs.{at}.audit.requirements"
+  List
+    .filled_by(report.int_at("{path}.size"), line => "{path}.{line}")
+    .filter(line => report.json_at("{line}.remaining") != `{"courses":0}`)
+    .map(line => report.text_at("{line}.code"))
+    .join(" ")
+}
+
+fn ignored(report: Reply) -> List<Text> {
+  List.filled_by(report.int_at("ignored.size"), at => {
+    ["term", "course", "reason"].map(name => report.text_at("ignored.{at}.{name}")).join(" ")
+  })
+}
+
+test "a plan finishes each catalog on its own day, earns a new one, and changes no real record" {
+  with_server(() => {
+    (ann, _) = set_up_ann()
+    paths = ["audit?on=2027-01-07", "audit?on=2027-12-15", "enrollment", "completions"]
+    before = paths.map(path => ann.client.get("/students/{ann.id}/{path}").body)
+    expect outcomes(ask(ann)) == [
+      "2025 requirements_remain until 2027-01-11 misses 2027SP audited 2027-01-07",
+      "2026 requirements_remain until 2027-01-11 misses 2027SP audited 2027-01-07",
+    ]
+
+    make_plan(ann, ["2027SP B", "2027FA C"])
+    report = ask(ann)
+    expect report.body.starts_with(
+      `{"student_id":2,"program":"BS-CS","on":"2027-01-07","ignored":[],"catalogs":[`
+    )
+
+    expect outcomes(report) == [
+      "2025 graduates 2027-05-15 until 2027-07-31 audited 2027-05-15",
+      "2026 graduates 2027-12-15 until 2028-01-11 misses 2028SP audited 2027-12-15",
+      "2027 graduates 2027-12-15 until 2028-01-11 misses 2028SP audited 2027-12-15",
+    ]
+
+    expect report.json_at("catalogs.2.audit.unused")
+      == `[{"is_planned":true,"course":"B","term":"2027SP","credits":3.00}]`
+    expect report.json_at("catalogs.2.audit.requirements.1.courses")
+      == `[{"is_planned":true,"course":"C","term":"2027FA","credits":3.00,"is_substitute":false}]`
+    expect report.json_at("catalogs.2.audit.requirements.0.courses")
+      == ann.client.get("/students/{ann.id}/audit?on=2027-01-07")
+        .json_at("available.0.audit.requirements.0.courses")
+
+    expect paths.map(path => ann.client.get("/students/{ann.id}/{path}").body) == before
+  })
+}
+
+test "a catalog that runs out before the plan does is audited on its last day tried" {
+  with_server(() => {
+    (ann, _) = set_up_ann()
+    make_plan(ann, ["2027SP C", "2027FA B"])
+    expect outcomes(ask(ann)) == [
+      "2026 graduates 2027-12-15 until 2028-01-11 misses 2028SP audited 2027-12-15",
+      "2027 graduates 2027-12-15 until 2028-01-11 misses 2028SP audited 2027-12-15",
+      "2025 time_limit until 2027-07-31 audited 2027-05-15",
+    ]
+
+    expect lacking(ask(ann), 2) == "b"
+
+    make_plan(ann, ["2027SP C", "2027SU B"])
+    expect outcomes(ask(ann)) == [
+      "2025 graduates 2027-07-25 until 2027-07-31 audited 2027-07-25",
+      "2026 graduates 2027-07-25 until 2027-08-24 misses 2027FA audited 2027-07-25",
+    ]
+  })
+}
+
+test "a plan that skips a required term makes a break, unless leave is recorded for it" {
+  with_server(() => {
+    (ann, _) = set_up_ann()
+    make_plan(ann, ["2027FA B C"])
+    expect outcomes(ask(ann)) == [
+      "2027 graduates 2027-12-15 until 2028-01-11 misses 2028SP audited 2027-12-15",
+      "2025 break_in_enrollment until 2027-01-11 misses 2027SP audited 2027-01-07",
+      "2026 break_in_enrollment until 2027-01-11 misses 2027SP audited 2027-01-07",
+    ]
+
+    expect enrollment.put(ann.id, "2027SP", "approved_leave").status() == 204
+    expect outcomes(ask(ann)) == [
+      "2026 graduates 2027-12-15 until 2028-01-11 misses 2028SP audited 2027-12-15",
+      "2027 graduates 2027-12-15 until 2028-01-11 misses 2028SP audited 2027-12-15",
+      "2025 time_limit until 2027-07-31 audited 2027-01-07",
+    ]
+  })
+}
+
+test "a plan doesn't enroll a student in a term of leave, or in one that has begun" {
+  with_server(() => {
+    (ann, _) = set_up_ann()
+    make_plan(ann, ["2027SP B", "2027FA C"])
+    begun = ask(ann, on: "2027-01-12")
+    expect ignored(begun) == ["2027SP B not_enrolled"]
+    expect outcomes(begun) == [
+      "2027 graduates 2027-12-15 until 2028-01-11 misses 2028SP audited 2027-12-15",
+      "2025 break_in_enrollment until 2027-01-11 misses 2027SP",
+      "2026 break_in_enrollment until 2027-01-11 misses 2027SP",
+    ]
+
+    expect enrollment.put(ann.id, "2027SP", "approved_leave").status() == 204
+    on_leave = ask(ann)
+    expect ignored(on_leave) == ["2027SP B not_enrolled"] and lacking(on_leave, 2) == "b"
+    expect outcomes(on_leave) == [
+      "2027 graduates 2027-12-15 until 2028-01-11 misses 2028SP audited 2027-12-15",
+      "2025 time_limit until 2027-07-31 audited 2027-05-15",
+      "2026 requirements_remain until 2028-01-11 misses 2028SP audited 2027-12-15",
+    ]
+  })
+}
+
+test "credit can expire before the plan ends, and a planned retake replaces it" {
+  with_server(() => {
+    (ann, _) = set_up_ann()
+    recent = listing("a", :courses(1), ["A"], years: 2)
+    expect programs.put(2026, [recent, only("B"), only("C")]).status() == 204
+    make_plan(ann, ["2027SP B", "2027FA C"])
+    expect outcomes(ask(ann))[1].starts_with("2026 graduates 2027-12-15")
+
+    make_plan(ann, ["2027SP B", "2027FA", "2028SP C"])
+    late = ask(ann)
+    expect outcomes(late)[2] == "2026 requirements_remain until 2033-07-31 audited 2028-05-15"
+    expect lacking(late, 2) == "a"
+    expect late.text_at("catalogs.2.audit.requirements.0.expired.0.course") == "A"
+
+    make_plan(ann, ["2027SP B", "2027FA", "2028SP C A"])
+    expect outcomes(ask(ann))[1] == "2026 graduates 2028-05-15 until 2033-07-31 audited 2028-05-15"
+  })
+}
+
+test "a planned course has its term's credits and equivalences, and a retake counts once" {
+  with_server(() => {
+    (ann, _) = set_up_ann()
+    for (code, from) in [("B2", "2027-01-01"), ("Z", "2028-01-01")] {
+      expect registrar().put("/courses/{code}", `{"title":"New"}`).status() == 204
+      expect courses.set_credits(code, from, "4").status() == 204
+    }
+
+    expect equivalences.renumber("B", "B2", "2027-01-01").status() == 201
+    make_plan(ann, ["2027SP B2 Z A"])
+    report = ask(ann)
+    expect ignored(report) == ["2027SP Z no_credits"]
+    expect outcomes(report)[0] == "2025 graduates 2027-05-15 until 2027-07-31 audited 2027-05-15"
+    expect report.text_at("catalogs.0.audit.requirements.1.courses.0.course") == "B2"
+    expect report.text_at("catalogs.0.audit.requirements.1.courses.0.counts_as") == "B"
+
+    expect programs.put(2026, [programs.free.replace("4", "8")], "BA-ANY").status() == 204
+    other = ask(ann, program: "BA-ANY")
+    expect other.text_at("program") == "BA-ANY"
+    expect other.json_at("catalogs.1.audit.requirements.0.remaining") == `{"credits":1.00}`
+    expect outcomes(other) == [
+      "2025 program_not_offered",
+      "2026 requirements_remain until 2027-08-24 misses 2027FA audited 2027-05-15",
+    ]
+  })
+}
+
+test "a planned course counts on its term's last day, and not once the term has ended" {
+  with_server(() => {
+    (ann, _) = set_up_ann()
+    expect enrollment.put(ann.id, "2027SP").status() == 204
+    make_plan(ann, ["2025FA A", "2027SP B"])
+    last_day = ask(ann, on: "2027-05-15")
+    expect ignored(last_day) == ["2025FA A already_completed"]
+    expect outcomes(last_day)[0] == "2025 graduates 2027-05-15 until 2027-07-31 audited 2027-05-15"
+
+    next_day = ask(ann, on: "2027-05-16")
+    expect ignored(next_day) == ["2025FA A already_completed", "2027SP B term_ended"]
+    expect outcomes(next_day)[0] == "2025 requirements_remain until 2027-07-31 audited 2027-05-16"
+  })
+}
+
+test "a forecast is for today unless it's asked otherwise, and for those who see the record" {
+  with_server(() => {
+    ((ann, ada), (bo, bea)) = (set_up_ann(), students.add("bo"))
+    make_plan(ann, ["2027FA B C"])
+    path = "/students/{ann.id}/forecast"
+    for client in [ann.client, ada.client, registrar()] {
+      expect client.get(path).body == ask(ann, on: "2027-03-01").body
+    }
+
+    for other in [bo, bea] { expect other.client.get(path).status() == 404 }
+    expect ask(bo).json_at("catalogs") == "[]"
+    expect ask(ann, on: "soon").status() == 400 and ask(ann, program: "NONE").status() == 400
+  })
+}
