@@ -1,4 +1,5 @@
 import keys { KeyChecks }
+import random
 import server/scenarios { Reply }
 import ./audits { listing, only }
 import ./catalogs
@@ -244,5 +245,160 @@ test "a forecast is for today unless it's asked otherwise, and for those who see
     for other in [bo, bea] { expect other.client.get(path).status() == 404 }
     expect ask(bo).json_at("catalogs") == "[]"
     expect ask(ann, on: "soon").status() == 400 and ask(ann, program: "NONE").status() == 400
+  })
+}
+
+// What follows is a plain model, written from the ticket. It has the registrar record all that was
+// planned, and reads the answer from real audits. So its terms are all over: three a year, from
+// 2020 to 2022. Terms are known by their positions.
+const term_count = 9
+const drawn_courses: List<Str> = ["A", "B", "C", "D"]
+
+const drawn_exceptions: List<Str> = [
+  exceptions.waiver,
+  `"kind":"substitution","course":"C"`,
+  `"kind":"extension","course":"A","counts_until":"2022-08-20"`,
+]
+
+fn first_day(term: Int) -> Text { "{2020 + term / 3}-{(1 + term % 3 * 4).zero_pad(2)}-10" }
+
+fn last_day(term: Int) -> Text { "{2020 + term / 3}-{(4 + term % 3 * 4).zero_pad(2)}-20" }
+
+fn draw_courses(edit rng: random.Rng, one_in: Int) -> List<Str> {
+  var drawn = drawn_courses.filter(_ => rng.below(one_in) == 0)
+  rng.shuffle(edit drawn)
+  drawn
+}
+
+// Returns a student with no record yet, apart from exceptions.
+fn draw_university(edit rng: random.Rng) -> Person {
+  for term in 0..term_count {
+    expect terms.put("T{term}", first_day(term), last_day(term), rng.below(3) > 0).status() == 204
+  }
+
+  for code in drawn_courses {
+    body = json.object().put("title", code).put("is_repeatable", rng.below(4) == 0).finish()
+    expect registrar().put("/courses/{code}", body).status() == 204
+    for from in [first_day(rng.below(2) * rng.below(5)), last_day(rng.below(term_count))] {
+      expect courses.set_credits(code, from, "{1 + rng.below(4)}").status() == 204
+    }
+  }
+
+  expect equivalences.renumber("A", "B", first_day(rng.below(term_count))).status() == 201
+  if rng.below(2) == 0 { equivalences.add("C", counts_as: "D") }
+  for year in 2020..=2022 {
+    limit = "{year + rng.below(3)}-12-31"
+    expect catalogs.put(year, "{year}-01-01", "{year}-12-31", limit).status() == 204
+    listed = [drawn_courses[rng.below(4)]] + draw_courses(edit rng, one_in: 4)
+    core = listing("core", :courses(1), listed, years: 1 + rng.below(2))
+    free = programs.free.replace("4", "{1 + rng.below(6)}")
+    if year == 2021 or rng.below(5) > 0 { expect programs.put(year, [core, free]).status() == 204 }
+  }
+
+  (ann, ada) = students.add("ann")
+  details = drawn_exceptions[rng.below(drawn_exceptions.size)]
+  expect exceptions.send(ada.client, ann.id, 2021, "core", details).status() == 201
+  ann
+}
+
+// A catalog as an audit or a forecast lists it.
+data Listed is Json {
+  catalog: Int,
+  graduates_on: Text? = none,
+  reason: Text? = none,
+  usable_until: Text? = none,
+  missed_term: Text? = none,
+  audited_on: Text? = none,
+  audit: RawJson? = none,
+}
+
+data RealAudit is Json { on: Text, available: List<Listed>, unavailable: List<Listed> }
+
+fn expected_outlooks(real: [RealAudit]) -> List<Listed> {
+  last = real[real.size - 1]
+  outlooks = (last.available + last.unavailable).map(at_end => {
+    audited = real.filter_map(report => {
+      option = try report.available.first_where(each => each.catalog == at_end.catalog)
+      some(Listed { ..option, audited_on: report.on })
+    })
+
+    if audited.first_where(each => json.encode(each).contains(`"is_complete":true`)) is some(done) {
+      return Listed { ..done, graduates_on: done.audited_on }
+    }
+
+    Listed {
+      ..at_end,
+      reason: at_end.reason else "requirements_remain",
+      audited_on: audited.last()?.audited_on,
+      audit: audited.last()?.audit,
+    }
+  })
+
+  outlooks.sorted_by(each => (Text(each.graduates_on else "never"), each.catalog))
+}
+
+fn completion_ids(student: Person) -> List<Int> {
+  saved = student.client.get("/students/{student.id}/completions")
+  List.filled_by(saved.int_at("items.size"), at => saved.int_at("items.{at}.id"))
+}
+
+test "a forecast is what real audits say once the student has done just as planned" (seed: u32) {
+  set_time_limit(120s)
+  with_server(() => {
+    var rng = random.new(seed)
+    ann = draw_university(edit rng)
+    now = 1 + rng.below(5)
+    on = [last_day(now - 1), last_day(now - 1).replace("-20", "-21"), first_day(now)][rng.below(3)]
+
+    // The record thins out after `on`, and the plan before it.
+    var has_status = Set<Int>(), recorded = Set<(Int, Str)>(), planned = Map<Int, List<Str>>()
+    for term in 0..term_count {
+      (record_chance, plan_chance) = if term < now { (7, 2) } else { (2, 6) }
+      if rng.below(8) < plan_chance { planned[term] = draw_courses(edit rng, one_in: 3) }
+      if rng.below(8) >= record_chance { continue }
+      status = if rng.below(4) == 0 { "approved_leave" } else { "enrolled" }
+      expect enrollment.put(ann.id, "T{term}", status).status() == 204
+      has_status.add(term)
+      for code in draw_courses(edit rng, one_in: 4) {
+        if completions.put(ann.id, "T{term}", code).status() == 204 { recorded.add((term, code)) }
+      }
+    }
+
+    paths = ["audit?on={on}", "audit?on=2023-01-01", "enrollment", "completions"]
+    before = paths.map(path => ann.client.get("/students/{ann.id}/{path}").body)
+    lines = planned.map((term, codes) => "T{term} {codes.join(" ")}")
+    make_plan(ann, lines.reversed().map(line => line[..]))
+    (forecast, old_ids) = (ask(ann, on), completion_ids(ann))
+    expect paths.map(path => ann.client.get("/students/{ann.id}/{path}").body) == before
+
+    var days: List<Text> = [on], left_out = List<Text>()
+    for term, codes in planned {
+      if last_day(term) > on { days.push(last_day(term)) }
+      if first_day(term) > on and not has_status.has(term) {
+        expect enrollment.put(ann.id, "T{term}").status() == 204
+      }
+
+      for code in codes {
+        if recorded.has((term, code)) {
+          left_out.push("T{term} {code} already_completed")
+        } else if last_day(term) < on {
+          left_out.push("T{term} {code} term_ended")
+        } else {
+          reply = completions.put(ann.id, "T{term}", code)
+          if reply.status() != 204 { left_out.push("T{term} {code} {reply.text_at("code")}") }
+        }
+      }
+    }
+
+    new_ids = completion_ids(ann).filter(id => not old_ids.has(id))
+    real = days.map(day => {
+      var body = ann.client.get("/students/{ann.id}/audit?on={day}").body
+      for id in new_ids { body = body.replace("\"id\":{id},", `"is_planned":true,`) }
+      json.decode<RealAudit>(body)
+    })
+
+    expect ignored(forecast) == left_out
+    expect json.encode(json.decode<List<Listed>>(forecast.json_at("catalogs")))
+      == json.encode(expected_outlooks(real))
   })
 }
