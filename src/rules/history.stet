@@ -46,6 +46,12 @@ pub spec fn History.was_worth(self, row: Stored, credits: Credits) -> Bool {
 
 // Returns none if the row's course had no credits when its term started.
 pub fn History.credits_if_any(self, row: Stored) -> Credits? {
+  claim (result is not none) == any of in @changes {
+    of.course == row.course and of.change.effective_on <= row.starts_on
+  }
+
+  claim if result is some(credits) { @was_worth(row, credits) }
+
   own = @changes.filter(of => of.course == row.course).map(of => of.change)
   credit.credits_in_term(own, row.starts_on)
 }

@@ -3,7 +3,12 @@ import format { Flat }
 import json { Json }
 
 // A recorded course has its row's id. A planned one has no row, and goes by its place in the plan.
-pub type Origin { id: Int? = none, is_planned: Bool? = none, position: Int? = none }
+pub type Origin {
+  pub readonly id: Int? = none,
+  pub readonly is_planned: Bool? = none,
+  position: Int? = none,
+}
+
 pub Origin is Json { skip position }
 
 // A record that has one of these shows either `id` or `is_planned` among its own fields.

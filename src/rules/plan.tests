@@ -1,6 +1,5 @@
 import ./credit { CreditChange }
 import ./history { ChangeOf }
-import ./rights { Enrollment }
 
 // Term n runs from day 100n to day 100n + 50.
 fn planning(number: Int, courses: [Str] = []) -> PlannedTerm {
