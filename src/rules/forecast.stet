@@ -23,6 +23,12 @@ pub data Future {
 
 // What a real audit on that day would go by, as far as this catalog is concerned.
 fn Future.records_on(self, catalog: Catalog, day: Day) -> Records {
+  claim result.terms == @terms and result.links == @links
+  claim @history.gives(result.student.completions, @links, day)
+  claim result.student.exceptions == @exceptions
+    and identical(result.student.repeatable, @repeatable)
+  claim identical(result.requirements, @requirements.filter(each => each.catalog == catalog.year))
+
   Records {
     terms: @terms,
     catalogs: [catalog],
@@ -38,6 +44,10 @@ fn Future.records_on(self, catalog: Catalog, day: Day) -> Records {
 
 // Returns none if the catalog isn't available on that day.
 fn Future.option_on(self, catalog: Catalog, day: Day) -> Available? {
+  claim if @records_on(catalog, day) returns records {
+    if graduation.if_available(catalog, records, day) returns real { identical(result, real) }
+  }
+
   // This only saves gathering the records, which takes time.
   if not rights.is_usable(catalog, @terms, day) { return none }
   graduation.if_available(catalog, @records_on(catalog, day), day)
@@ -63,8 +73,31 @@ pub data Outlook is Json {
   audit: Audit? = none,
 }
 
-// The days have to be in order, and there has to be one.
+// The rule, for claims. The soonest comes first, those with no day come last, and ties go by year.
+spec fn may_precede(one: Outlook, other: Outlook) -> Bool {
+  if one.graduates_on == other.graduates_on { return one.catalog <= other.catalog }
+  one.graduates_on is some(day) and (if other.graduates_on is some(later) { day < later })
+}
+
 pub fn Future.outlooks(self, days: [Day]) -> List<Outlook> {
+  require days.size > 0 and days.is_sorted()
+
+  // It has just the catalogs that are earned by the last day.
+  claim every each in result {
+    any catalog in @catalogs {
+      rights.has_earned(catalog, @terms, days[days.size - 1])
+        and identical(each, @outlook(catalog, days))
+    }
+  }
+
+  claim every catalog in @catalogs {
+    if rights.has_earned(catalog, @terms, days[days.size - 1]) {
+      any each in result { each.catalog == catalog.year }
+    }
+  }
+
+  claim every at in 1..result.size { may_precede(result[at - 1], result[at]) }
+
   last_day = days[days.size - 1]
   earned = @catalogs.filter(catalog => rights.right_to(catalog, @terms, last_day) is not none)
   var found = earned.map(catalog => @outlook(catalog, days))
@@ -73,10 +106,99 @@ pub fn Future.outlooks(self, days: [Day]) -> List<Outlook> {
 }
 
 fn Future.outlook(self, catalog: Catalog, days: [Day]) -> Outlook {
+  require days.size > 0 and days.is_sorted()
+  claim result.catalog == catalog.year
+
+  // The student graduates on the first day on which the catalog is available and complete.
+  claim if result.graduates_on is some(day) {
+    result.audited_on == some(day)
+      and result.reason is none
+      and @option_on(catalog, day) is some(option)
+      and option.audit.is_complete
+      and result.usable_until == some(option.usable_until)
+      and result.missed_term == option.missed_term
+  }
+
+  claim every day in days {
+    is_earlier = if result.graduates_on is some(first) { day < first }
+    if is_earlier and @option_on(catalog, day) is some(option) { not option.audit.is_complete }
+  }
+
+  // The audit is that of its day. If they don't graduate, that's the last on which there's one.
+  claim match result.audited_on {
+    none => result.audit is none
+    some(day) => days.has(day)
+      and @option_on(catalog, day) is some(option)
+      and identical(result.audit, some(option.audit))
+  }
+
+  claim every day in days {
+    if result.graduates_on is none and @option_on(catalog, day) is not none {
+      result.audited_on is some(last) and day <= last
+    }
+  }
+
+  claim result.is_best_match == every day in days {
+    if result.audited_on is some(last)
+        and day <= last
+        and @option_on(catalog, day) is some(option) {
+      option.audit.is_best_match
+    }
+  }
+
+  // If they don't graduate, the rest is as an audit has it on the last day.
+  spec last = days[days.size - 1]
+  claim if result.graduates_on is none and @option_on(catalog, last) is some(option) {
+    result.reason == some(Reason.requirements_remain)
+      and result.usable_until == some(option.usable_until)
+      and result.missed_term == option.missed_term
+  }
+
+  claim if result.graduates_on is none
+      and graduation.if_unavailable(catalog, @records_on(catalog, last), last) is some(lost) {
+    result.reason is some(reason)
+      and reason.name == lost.reason.name
+      and result.usable_until == lost.usable_until
+      and result.missed_term == lost.missed_term
+  }
+
+  // Nobody is told that they'll graduate under a catalog that they'll have lost, or with anything
+  // remaining.
+  claim if result.graduates_on is some(day) {
+    rights.may_use(catalog, @terms, day)
+      and result.audit is some(audit)
+      and every line in audit.requirements { line.remaining.units() == 0 }
+  }
+
   var found = Outlook { catalog: catalog.year }
 
   // A catalog that's lost can be earned again, so no day is passed over.
-  for day in days {
+  for at, day in days {
+    invariant every earlier in days[..at] {
+      if @option_on(catalog, earlier) is some(option) {
+        not option.audit.is_complete and found.audited_on is some(latest) and earlier <= latest
+      }
+    }
+
+    invariant found.is_best_match == every earlier in days[..at] {
+      if @option_on(catalog, earlier) is some(option) { option.audit.is_best_match }
+    }
+
+    invariant found.catalog == catalog.year and found.graduates_on is none
+    invariant match found.audited_on {
+      none => found.audit is none
+      some(latest) => days[..at].has(latest)
+        and @option_on(catalog, latest) is some(option)
+        and identical(found.audit, some(option.audit))
+        and found.reason == some(Reason.requirements_remain)
+        and found.usable_until == some(option.usable_until)
+        and found.missed_term == option.missed_term
+    }
+
+    prove every other in days {
+      if other < day { days[..at].has(other) }
+    }
+
     option = @option_on(catalog, day) else continue
     is_complete = option.audit.is_complete
     found = Outlook {
