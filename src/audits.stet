@@ -59,6 +59,9 @@ fn Report.new(student_id: Int, program: Str, on: Day, records: Records) -> Repor
 fn show_audit(caller: SignedIn<Text>, request: http.Request, id: Int, what_if: WhatIf) -> RawJson {
   claim before access.open_record(_, _, opened) { opened == id }
 
+  // A plan never changes a real audit.
+  claim access.planned_terms never called
+
   // The reply is the report on the records, under the program and on the day that were asked for.
   claim if succeeds {
     any load(_, _, program, on) returned records {

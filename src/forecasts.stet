@@ -35,6 +35,10 @@ data Report is Json {
 }
 
 fn Report.new(student_id: Int, program: Str, on: Day, loaded: Loaded) -> Report {
+  claim result.student_id == student_id and result.program == program and result.on == on
+  claim result.ignored == loaded.ignored
+  claim identical(result.catalogs, loaded.future.outlooks(loaded.days))
+
   outlooks = loaded.future.outlooks(loaded.days)
   Report { student_id, program, on, ignored: loaded.ignored, catalogs: outlooks }
 }
@@ -45,16 +49,58 @@ fn show_forecast(
   id: Int,
   what_if: WhatIf,
 ) -> RawJson {
+  claim before access.open_record(_, _, opened) { opened == id }
+
+  // The reply is the report on what was loaded, under the program and from the day that were asked
+  // for.
+  claim if succeeds {
+    any load(_, _, program, on) returned loaded {
+      identical(result, json.encode_raw(Report(id, program, on, loaded)))
+        and (if what_if.on is some(day) { on == day })
+        and (if what_if.program is some(other) { program == other })
+    }
+  }
+
   (program, on, loaded) = db.snapshot(tx => {
     record = access.open_record(edit tx, caller, id)
     (program, on) = what_if.program_and_day(edit tx, record)
     (program, on, load(edit tx, record, program, on))
   })
 
-  request.compute(() => json.encode_raw(Report(id, program, on, loaded)))
+  reply = request.compute(() => json.encode_raw(Report(id, program, on, loaded)))
+  prove identical(reply, json.encode_raw(Report(id, program, on, loaded)))
+
+  reply
 }
 
 fn load(edit tx: Tx, record: Record, program: Str, on: Day) -> Loaded {
+  // The records are those that were read, once the plan that was read is carried out.
+  claim if succeeds {
+    any plan.carry_out(planned, calendar, saved, day) returned done {
+      day == on
+        and (any plans.plan_of(_, _) returned found { found == planned })
+        and (any enrollment.calendar_of(_, _) returned found { found == calendar })
+        and (any completions.history_of(_, _, _) returned found { found == saved })
+        and result.future.terms == done.terms
+        and result.future.history == done.history
+        and result.ignored == done.ignored
+        and result.days == plan.days_tried(planned, on)
+    }
+  }
+
+  // It loads the requirements of each catalog that the student may use on any day tried.
+  claim if succeeds {
+    any programs.requirements_of(_, asked, years) returned found {
+      asked == program
+        and identical(found, result.future.requirements)
+        and every catalog in result.future.catalogs {
+          every day in result.days {
+            if rights.may_use(catalog, result.future.terms, day) { years.has(catalog.year) }
+          }
+        }
+    }
+  }
+
   planned = plans.plan_of(edit tx, record)
   saved = completions.history_of(edit tx, record, planned.flat_map(term => copy term.courses))
   CarriedOut { terms, history, ignored } =
