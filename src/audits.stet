@@ -61,6 +61,7 @@ fn show_audit(caller: SignedIn<Text>, request: http.Request, id: Int, what_if: W
 
   // A plan never changes a real audit.
   claim access.planned_terms never called
+  claim access.editable_planned_terms never called
 
   // The reply is the report on the records, under the program and on the day that were asked for.
   claim if succeeds {
