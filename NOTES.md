@@ -48,7 +48,7 @@
 - The registrar may correct a catalog or a program at any time, and audits follow. A requirement that has an exception can't be removed.
 - An audit for another day uses today's records and exceptions, without the courses that end after that day.
 - The ids of completed courses and exceptions are random numbers of up to 15 digits, so that they say nothing of other students. Older rows keep the ids that they had.
-- An audit may use 256 MiB and 30 s. That's enough for a student who holds 15 catalogs with a program of 1 MB in each. With 20 it's a 507.
+- An audit may use 256 MiB and 30 s. That's enough for a student who holds 15 catalogs with a program of 1 MB in each. With 20 it's a 507. A forecast may use 1 GiB and 10 minutes.
 - A student can have 300 completed courses and 200 exceptions, and a program 100 requirements. Credits have two decimal places, and dates are in the years 1900 to 2999.
 - POST of a token and each DELETE take no body or `{}`, as a completion does. Any other is a 400.
 - A plan holds 20 terms and 100 courses at most, and may have past terms. Deleting a term takes it out of every plan.
