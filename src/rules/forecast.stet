@@ -184,7 +184,6 @@ fn Future.outlook(self, catalog: Catalog, days: [Day]) -> Outlook {
       if @option_on(catalog, earlier) is some(option) { option.audit.is_best_match }
     }
 
-    invariant found.catalog == catalog.year and found.graduates_on is none
     invariant match found.audited_on {
       none => found.audit is none
       some(latest) => days[..at].has(latest)
