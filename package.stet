@@ -8,3 +8,6 @@ limits src/main.stet
   // One file says which rows a statement can reach. Plain SQL can reach any.
   only src/access may use server/tables
   nobody may use db.unchecked
+
+  // A handler reads a request through typed inputs. NoBody has to look at the bytes to be one.
+  only src/inputs may use server/http.Request.any_sent
