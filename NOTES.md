@@ -1,8 +1,8 @@
 # Notes
 
 ## Open questions about the spec
-- **Has a term begun by `on`, or by today?** Here it's by `on`, as the ticket's rule says. So a forecast for a past day counts a planned term as enrolled, though it has since begun without the student. The alternative is the later of the two days, and then a past forecast couldn't be asked for again.
-- **Should a forecast stop at 300 completed courses?** Here every planned course counts, since the ticket gives just four reasons to ignore one. So a student with over 200 can be forecast to graduate on courses that the registrar couldn't record. The alternative is a fifth reason, or a higher limit.
+- **Which attempt at a retaken course is in `credits_earned`?** The ticket doesn't mention retakes, and rule 10 says that they earn credit once. Here it's the attempt with the most credits, so the total never falls and is never less than an audit's lines add up to. The alternative is the first attempt.
+- **Do two courses both earn credit if one counts as the other, but only one way?** Here they do, since some program may require both (rule 9) and the total can't depend on the program. So the total can include a course that an audit leaves unused as a retake. The alternative is a total that's less than some audits' lines add up to.
 
 ## Rules that must always hold
 1. I'm never audited under a catalog that I lost through an unapproved break, and approved leave never costs me one.
@@ -20,13 +20,18 @@
 13. A plan never changes my real audit, enrollment or completed courses.
 14. A plan never stands in for leave, or for enrollment in a term that has begun.
 15. A plan never blocks the registrar.
+16. My total of credits is the same whatever my program, my catalogs and my exceptions.
+17. As my records stand, my total on a later day is never less than on an earlier one.
+18. If I do just as planned, and nothing else changes, my real total on the last day tried is the one that was forecast.
 
 ## Other rules
 - Leave keeps the catalogs that a student had, and doesn't earn those that come out during it. Only a term of enrollment earns one.
 - Leave stops no clock. A catalog's time limit and a course's age run on during it.
 - The registrar gives each catalog a last day, and may give a requirement a greatest age for its courses. No other period makes a catalog or credit expire.
 - The registrar records leave, as part of enrollment. Advisers approve only exceptions to requirements, and can't bring back a lost catalog.
-- A degree has no total of credits as a requirement of its own, since every course would then fill two. The registrar states the balance as electives that take any course.
+- A degree has no total of credits as a requirement of its own, since every course would then fill two. The registrar states the balance as electives that take any course. `credits_earned` is only shown.
+- `credits_earned` has every course that's completed by `on`, even if it's unused, too old or from before a break. A waiver earns nothing. In a forecast it's the total on the last day tried.
+- In that total, two completed courses are attempts at one if the first isn't repeatable, the second counts as it, and equivalences of any dates lead back. It's the most that can be counted with no two such attempts.
 - There are no grades. The registrar records a course only if the student earned its credit.
 - A term earns the catalog that's in force on the term's first day, from that day on.
 - A required term with neither enrollment nor leave is a break from its first day. Recording either later mends it.
@@ -55,5 +60,7 @@
 - Deleting a plan succeeds even if there's none. Whoever may not change a plan gets the 403 or the 404, whatever their body holds.
 - A forecast tries `on`, and each later last day of a planned term, even one of leave or with no courses. A planned term that starts after `on` counts as enrolled, unless leave is recorded for it.
 - A planned course counts as if completed in its term, unless it's recorded there, the term has ended or doesn't count as enrolled, or the course has no credits in it.
+- A term has begun by `on`, and not by today. So a forecast for a past day may count a term that was later missed.
+- A forecast counts planned courses beyond the 300 that can be recorded.
 - A course that's recorded in a term that ends after `on` counts in a forecast from that term's last day, whether or not it's planned.
 - A catalog with no `audit` in a forecast has `is_best_match` true, since no search was made.
