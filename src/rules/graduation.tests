@@ -2,6 +2,7 @@ import random
 import ./credit { CreditChange, Credits }
 import ./days { day }
 import ./degree { ModelCourse, ModelNeed, letters }
+import ./earned
 import ./equivalence { Equivalence }
 import ./history { ChangeOf, History, Stored }
 import ./placement { transcript }
@@ -110,8 +111,7 @@ fn ModelRecord.courses_under(self, needs: [ModelNeed]) -> List<ModelCourse> {
   })
 }
 
-// The real audits on 2027-03-01, where each program is in a catalog of its own.
-fn ModelRecord.audits(self, programs: [List<ModelNeed>]) -> List<Audit> {
+fn ModelRecord.as_saved(self) -> (History, List<Equivalence>) {
   var saved = History { rows: [], changes: [] }
   for id, course in @courses {
     (starts_on, ends_on) = (day("{course.year}-01-10"), day("{course.year}-03-01"))
@@ -134,6 +134,12 @@ fn ModelRecord.audits(self, programs: [List<ModelNeed>]) -> List<Audit> {
     taken_until: day("{link.last_year}-12-31"),
   })
 
+  (saved, links)
+}
+
+// The real audits on 2027-03-01, where each program is in a catalog of its own.
+fn ModelRecord.audits(self, programs: [List<ModelNeed>]) -> List<Audit> {
+  (saved, links) = @as_saved()
   today = day("2027-03-01")
   student = transcript(saved.completions_on(today, links))
   var records = Records { terms: [], catalogs: [], requirements: [], student, links }
@@ -213,5 +219,42 @@ test "a course earns credit once, under one number or both, whatever is required
       .flat_map(line => { line.courses.map(fit => fit.course.replace("A", "B")) })
 
     expect Set.of(counted).size == counted.size
+  }
+}
+
+// The real total at the end of that year.
+fn ModelRecord.credits_earned(self, year: Int) -> Credits {
+  (saved, links) = @as_saved()
+  repeatable = Set.of(@repeatable.map(letter => Text(letter)))
+  earned.credits_earned(saved.completions_on(day("{year}-12-31"), links), repeatable, links)
+}
+
+fn credits_counted(audit: Audit) -> Credits {
+  audit.requirements.sum(line => line.courses.sum(fit => fit.credits))
+}
+
+test "a total never falls, and no audit's lines add up to more" (seed: u32) {
+  var rng = random.new(seed)
+  for _ in 0..5 {
+    record = draw_record(edit rng)
+    totals = List.filled_by(9, at => record.credits_earned(2019 + at))
+    expect totals[0] == 0 and totals.is_sorted()
+
+    drawn = List.filled_by(2, _ => degree.draw_need_with_exceptions(edit rng))
+    electives = ModelNeed { ..one_of([]), in_credits: true, amount: 99 }
+    for audit in record.audits([drawn + [electives], [electives]]) {
+      expect credits_counted(audit) <= totals[8]
+    }
+  }
+}
+
+test "with no courses that lead one way, a total is all that could count as electives" (seed: u32) {
+  var rng = random.new(seed)
+  for _ in 0..10 {
+    var record = draw_record(edit rng)
+    record.links =
+      record.links.flat_map(link => renumbered(link.from, link.to, 2023 + rng.below(5)))
+    electives = ModelNeed { ..one_of([]), in_credits: true, amount: 99 }
+    expect record.credits_earned(2027) == credits_counted(record.audits([[electives]])[0])
   }
 }
