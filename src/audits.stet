@@ -12,8 +12,10 @@ import ./equivalences
 import ./exceptions
 import ./inputs { Code }
 import ./programs
+import ./rules/credit { Credits }
 import ./rules/days { Day }
 import ./rules/degree
+import ./rules/earned
 import ./rules/graduation { Available, Options, Records, Unavailable }
 import ./rules/placement { Transcript }
 import ./rules/rights { Catalog }
@@ -37,6 +39,7 @@ data Report is Json {
   student_id: Int,
   program: Text,
   on: Day,
+  credits_earned: Credits,
   available: List<Available>,
   unavailable: List<Unavailable>,
 }
@@ -53,7 +56,9 @@ fn Report.new(student_id: Int, program: Str, on: Day, records: Records) -> Repor
   }
 
   Options { available, unavailable } = graduation.options(records, on)
-  Report { student_id, program, on, available, unavailable }
+  credits_earned =
+    earned.credits_earned(records.student.completions, records.student.repeatable, records.links)
+  Report { student_id, program, on, credits_earned, available, unavailable }
 }
 
 fn show_audit(caller: SignedIn<Text>, request: http.Request, id: Int, what_if: WhatIf) -> RawJson {
