@@ -12,6 +12,7 @@ import ./equivalences
 import ./exceptions
 import ./plans
 import ./programs
+import ./rules/credit { Credits }
 import ./rules/days { Day }
 import ./rules/forecast { Future, Outlook }
 import ./rules/plan { CarriedOut, Ignored }
@@ -30,6 +31,7 @@ data Report is Json {
   student_id: Int,
   program: Text,
   on: Day,
+  credits_earned: Credits,
   ignored: List<Ignored>,
   catalogs: List<Outlook>,
 }
@@ -40,7 +42,8 @@ fn Report.new(student_id: Int, program: Str, on: Day, loaded: Loaded) -> Report 
   claim identical(result.catalogs, loaded.future.outlooks(loaded.days))
 
   outlooks = loaded.future.outlooks(loaded.days)
-  Report { student_id, program, on, ignored: loaded.ignored, catalogs: outlooks }
+  credits_earned = loaded.future.credits_earned(loaded.days[loaded.days.size - 1])
+  Report { student_id, program, on, credits_earned, ignored: loaded.ignored, catalogs: outlooks }
 }
 
 fn show_forecast(

@@ -1,7 +1,7 @@
 import keys { KeyChecks }
 import random
 import server/scenarios { Reply }
-import ./audits { listing, only }
+import ./audits { listing, only, set_up_earner, total_of }
 import ./catalogs
 import ./main { Person, registrar, test_keys, with_server }
 import ./students
@@ -89,7 +89,7 @@ test "a plan finishes each catalog on its own day, earns a new one, and changes 
     make_plan(ann, ["2027SP B", "2027FA C"])
     report = ask(ann)
     expect report.body.starts_with(
-      `{"student_id":2,"program":"BS-CS","on":"2027-01-07","ignored":[],"catalogs":[`
+      `{"student_id":2,"program":"BS-CS","on":"2027-01-07","credits_earned":9.00,"ignored":[],"catalogs":[`
     )
 
     expect outcomes(report) == [
@@ -248,6 +248,34 @@ test "a forecast is for today unless it's asked otherwise, and for those who see
   })
 }
 
+test "a forecast's total has the planned courses that aren't ignored, and the audit's has none" {
+  with_server(() => {
+    (ann, _) = set_up_earner()
+    expect ask(ann).json_at("credits_earned") == "11.50"
+
+    make_plan(ann, ["2027SP E", "2027FA F"])
+    expect ask(ann).json_at("credits_earned") == "18.50" and total_of(ann) == "11.50"
+
+    expect enrollment.put(ann.id, "2027SP", "approved_leave").status() == 204
+    expect ignored(ask(ann)) == ["2027SP E not_enrolled"]
+    expect ask(ann).json_at("credits_earned") == "15.50"
+  })
+}
+
+test "a forecast's total is that of its last day tried, and has a planned retake once" {
+  with_server(() => {
+    (ann, _) = set_up_earner()
+    expect ask(ann, on: "2026-01-01").json_at("credits_earned") == "3.00"
+
+    make_plan(ann, ["2026SP E"])
+    expect ask(ann, on: "2026-01-01").json_at("credits_earned") == "10.00"
+
+    // B has gained a credit since she passed it.
+    make_plan(ann, ["2027SP A B E", "2027FA E"])
+    expect ask(ann).json_at("credits_earned") == "15.50"
+  })
+}
+
 // What follows is a plain model, written from the ticket. It has the registrar record all that was
 // planned, and reads the answer from real audits. So its terms are all over: three a year, from
 // 2020 to 2022. Terms are known by their positions.
@@ -312,7 +340,12 @@ data Listed is Json {
   audit: RawJson? = none,
 }
 
-data RealAudit is Json { on: Text, available: List<Listed>, unavailable: List<Listed> }
+data RealAudit is Json {
+  on: Text,
+  credits_earned: RawJson,
+  available: List<Listed>,
+  unavailable: List<Listed>,
+}
 
 fn expected_outlooks(real: [RealAudit]) -> List<Listed> {
   last = real[real.size - 1]
@@ -398,6 +431,7 @@ test "a forecast is what real audits say once the student has done just as plann
     })
 
     expect ignored(forecast) == left_out
+    expect forecast.json_at("credits_earned") == json.encode(real[real.size - 1].credits_earned)
     expect json.encode(json.decode<List<Listed>>(forecast.json_at("catalogs")))
       == json.encode(expected_outlooks(real))
   })

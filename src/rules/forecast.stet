@@ -1,8 +1,10 @@
 // The answer to "will I graduate if I take these courses?": each catalog is audited on one day
 // after another, until its audit is complete.
 import json { Json }
+import ./credit { Credits }
 import ./days { Day }
 import ./degree { Audit }
+import ./earned
 import ./equivalence { Equivalence }
 import ./graduation { Available, Records }
 import ./history { History }
@@ -19,6 +21,10 @@ pub data Future {
   exceptions: List<Exception>,
   repeatable: Set<Text>,
   links: List<Equivalence>,
+}
+
+pub fn Future.credits_earned(self, day: Day) -> Credits {
+  earned.credits_earned(@history.completions_on(day, @links), @repeatable, @links)
 }
 
 // What a real audit on that day would go by, as far as this catalog is concerned.
@@ -99,8 +105,8 @@ pub fn Future.outlooks(self, days: [Day]) -> List<Outlook> {
   claim every at in 1..result.size { may_precede(result[at - 1], result[at]) }
 
   last_day = days[days.size - 1]
-  earned = @catalogs.filter(catalog => rights.right_to(catalog, @terms, last_day) is not none)
-  var found = earned.map(catalog => @outlook(catalog, days))
+  held = @catalogs.filter(catalog => rights.right_to(catalog, @terms, last_day) is not none)
+  var found = held.map(catalog => @outlook(catalog, days))
   found.sort_by(each => (each.graduates_on is none, each.graduates_on else last_day, each.catalog))
   found
 }
