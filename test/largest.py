@@ -150,6 +150,7 @@ def check_ladder(report):
     for option in report["available"]:
         counted = [course for line in option["audit"]["requirements"] for course in line["courses"]]
         assert len(counted) == COMPLETIONS and not any("counts_as" in course for course in counted)
+    assert report["credits_earned"] == 3 * COMPLETIONS
 
 
 def add_wide_program():
@@ -225,6 +226,7 @@ def check_forecast(report):
         assert len({course["id"] for course in courses if "id" in course}) == COMPLETIONS
         assert sum("is_planned" in course for course in courses) == PLANNED_COURSES
         assert len(courses) == COMPLETIONS + PLANNED_COURSES
+        assert report["credits_earned"] == sum(course["credits"] for course in courses)
 
 
 def check(report):
@@ -235,6 +237,8 @@ def check(report):
         assert len(audit["requirements"]) == REQUIREMENTS and len(used) > COMPLETIONS / 2
         everything = used + [course["id"] for course in audit["unused"]]
         assert len(everything) == len(set(everything)) == COMPLETIONS
+        courses = [course for line in audit["requirements"] for course in line["courses"]] + audit["unused"]
+        assert report["credits_earned"] == sum(course["credits"] for course in courses)
 
 
 server = subprocess.Popen([os.environ["PROGRAM"]], env={**os.environ, "ADMIN_TOKEN": TOKEN}, stderr=subprocess.DEVNULL)

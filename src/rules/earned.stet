@@ -25,7 +25,11 @@ fn compare_all(
   repeatable: Set<Text>,
   links: [Equivalence],
 ) -> List<List<Bool>> {
-  (names, chains) = (completions.map(taken => Set.of(taken.names)), Chains(links))
+  // A course may count as thousands of others, and only those that were passed matter here.
+  passed = Set.of(completions.map(taken => copy taken.course))
+  names = completions.map(taken => Set.of(taken.names.filter(name => passed.has(name))))
+
+  chains = Chains(links)
   is_retaken_by = completions.map(taken => {
     reach = chains.reach_of(taken.course)
     List.filled_by(completions.size, other => {

@@ -57,3 +57,14 @@ test "a course that was merged from two others, or split into them, earns or els
   split = equivalence.renumbering("C", "A", 100) + equivalence.renumbering("C", "B", 100)
   expect totals([("C", 6), ("A", 4), ("B", 4)], split) == "6 6 8"
 }
+
+test "the total is exact for a hundred merged courses, where an audit tries only four" {
+  codes = List.filled_by(300, at => "C{at}")
+  links = List
+    .filled_by(200, half => equivalence.renumbering(codes[half], codes[200 + half / 2], 20_000))
+    .flat_map(pair => copy pair)
+
+  // Every second merged course is worth more than its halves.
+  passed = List.filled_by(300, at => (codes[at][..], if at < 200 { 3 } else { 5 + at % 2 * 2 }))
+  expect totals(passed, links).ends_with(" 650")
+}
