@@ -1,22 +1,92 @@
 // A student's total of credits. It's given no program, catalog or exception, so two courses are
 // attempts at one only if the audit of every program would say so.
+part proofs/earned
+
 import ./credit { Credits }
+import ./days { Day }
 import ./equivalence { Chains, Equivalence }
+import ./history { History }
+import ./origin { CompletionId }
 import ./placement { Completions }
 import ./requirement { Completion }
 import ./selection { Attempts }
+
+// The rule, for claims. The course isn't repeatable, the other counts as it, and links of any dates
+// lead back. One that only leads to it one way is another course, since a program may require both.
+spec fn is_retaken_by(
+  taken: Completion,
+  other: Completion,
+  repeatable: Set<Text>,
+  links: [Equivalence],
+) -> Bool {
+  not repeatable.has(taken.course)
+    and other.names.has(taken.course)
+    and equivalence.has_chain(taken.course, other.course, links)
+}
+
+// For claims. No two of the counted are attempts at one course.
+spec fn has_no_retake(
+  counted: [CompletionId],
+  completions: [Completion],
+  repeatable: Set<Text>,
+  links: [Equivalence],
+) -> Bool {
+  every one in completions {
+    every other in completions {
+      if one.id != other.id and counted.has(one.id) and counted.has(other.id) {
+        not is_retaken_by(one, other, repeatable, links)
+      }
+    }
+  }
+}
+
+// For claims. Their credits, in hundredths.
+spec fn units_of(counted: [CompletionId], completions: [Completion]) -> Int {
+  completions.sum(taken => if counted.has(taken.id) { taken.credits.units } else { 0 })
+}
+
+// The rule, for claims. Some of the completions add up to the total with no retake, and no others
+// add up to more.
+pub spec fn is_total(
+  total: Credits,
+  completions: [Completion],
+  repeatable: Set<Text>,
+  links: [Equivalence],
+) -> Bool {
+  opaque
+
+  is_reached = any counted: [CompletionId] {
+    has_no_retake(counted, completions, repeatable, links)
+      and (every id in counted {
+        any taken in completions { taken.id == id }
+      })
+      and units_of(counted, completions) == total.units
+  }
+
+  is_reached and every counted: [CompletionId] {
+    if has_no_retake(counted, completions, repeatable, links) {
+      units_of(counted, completions) <= total.units
+    }
+  }
+}
 
 pub fn credits_earned(
   completions: Completions,
   repeatable: Set<Text>,
   links: [Equivalence],
 ) -> Credits {
+  claim is_total(result, completions, repeatable, links)
+
   attempts = Attempts {
     credits: completions.map(taken => taken.credits),
     are_same: compare_all(completions, repeatable, links),
   }
 
-  attempts.best_choice().keys().sum(at => completions[at].credits)
+  best = attempts.best_choice()
+  total = attempts.earned_by(best, List.filled_by(completions.size, at => at))
+  prove List.filled_by(completions.size, at => at) == range_list(0, completions.size)
+  proof best_choice_is_the_total(attempts, best, total, completions, repeatable, links)
+  total
 }
 
 // For each two completions, whether they're attempts at one course.
@@ -25,12 +95,14 @@ fn compare_all(
   repeatable: Set<Text>,
   links: [Equivalence],
 ) -> List<List<Bool>> {
+  claim compares(result, completions, repeatable, links)
+
   // A course may count as thousands of others, and only those that were passed matter here.
   passed = Set.of(completions.map(taken => copy taken.course))
   names = completions.map(taken => Set.of(taken.names.filter(name => passed.has(name))))
 
   chains = Chains(links)
-  is_retaken_by = completions.map(taken => {
+  retakes = completions.map(taken => {
     reach = chains.reach_of(taken.course)
     List.filled_by(completions.size, other => {
       not repeatable.has(taken.course)
@@ -39,7 +111,81 @@ fn compare_all(
     })
   })
 
+  prove every one, taken in completions {
+    retakes[one].size == completions.size and every at, other in completions {
+      retakes[one][at] == is_retaken_by(taken, other, repeatable, links)
+    }
+  }
+
   List.filled_by(completions.size, one => List.filled_by(completions.size, other => {
-    is_retaken_by[one][other] or is_retaken_by[other][one]
+    retakes[one][other] or retakes[other][one]
   }))
+}
+
+// As the records stand, the total on a later day is never less.
+pub proof fn total_never_falls(
+  saved: History,
+  earlier: Day,
+  later: Day,
+  few: Completions,
+  many: Completions,
+  before: Credits,
+  after: Credits,
+  repeatable: Set<Text>,
+  links: [Equivalence],
+) {
+  require earlier <= later
+  require saved.completions_on(earlier, links) == few, saved.completions_on(later, links) == many
+  require is_total(before, few, repeatable, links), is_total(after, many, repeatable, links)
+  claim before <= after
+
+  history.completions_only_grow(saved, earlier, later, few, many, links)
+  more_earn_no_less(before, after, earlier, many, repeatable, links)
+}
+
+// Whoever took no course twice, and no two that links lead between both ways, loses no credit.
+pub proof fn only_retakes_are_left_out(
+  saved: History,
+  on: Day,
+  total: Credits,
+  completions: [Completion],
+  repeatable: Set<Text>,
+  links: [Equivalence],
+) {
+  require saved.gives(completions, links, on), is_total(total, completions, repeatable, links)
+  require every one in completions {
+    every other in completions {
+      one.id == other.id
+        or repeatable.has(one.course)
+        or not equivalence.has_chain(one.course, other.course, links)
+        or not equivalence.has_chain(other.course, one.course, links)
+    }
+  }
+
+  claim total.units >= completions.sum(taken => taken.credits.units)
+
+  history.names_come_from_chains(saved, completions, links, on)
+  spec all = completions.map(taken => taken.id)
+  prove has_no_retake(all, completions, repeatable, links)
+  prove units_of(all, completions) == completions.sum(taken => taken.credits.units)
+}
+
+// Two attempts under one code never both count, whatever the links, unless it's repeatable.
+pub proof fn one_code_earns_once(
+  saved: History,
+  on: Day,
+  completions: [Completion],
+  repeatable: Set<Text>,
+  links: [Equivalence],
+) {
+  require saved.gives(completions, links, on)
+  claim every one in completions {
+    every other in completions {
+      if one.course == other.course and not repeatable.has(one.course) {
+        is_retaken_by(one, other, repeatable, links)
+      }
+    }
+  }
+
+  history.names_come_from_chains(saved, completions, links, on)
 }

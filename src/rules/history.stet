@@ -109,19 +109,78 @@ spec fn History.is_made_from(self, taken: Completion, row: Stored, links: [Equiv
 
 pub fn History.completions_on(self, on: Day, links: [Equivalence]) -> Completions {
   claim @gives(result, links, on)
+  claim every row in @rows {
+    if row.ends_on <= on { @completion_of(row, index_of(links)) returns _ }
+  }
 
-  by_course = links.group_by(link => copy link.course)
+  claim result
+    == @rows.filter(row => row.ends_on <= on).map(row => @completion_of(row, index_of(links)))
+
+  by_course = index_of(links)
   prove equivalence.is_index_of(by_course, links)
 
   // allow(slow-guard): a student has at most 300 completions, so comparing their ids is quick.
-  @rows.filter(row => row.ends_on <= on).map(row => Completion {
+  @rows.filter(row => row.ends_on <= on).map(row => @completion_of(row, by_course))
+}
+
+fn index_of(links: [Equivalence]) -> Map<Text, List<Equivalence>> {
+  links.group_by(link => copy link.course)
+}
+
+fn History.completion_of(self, row: Stored, by_course: Map<Text, List<Equivalence>>) -> Completion {
+  claim result.term_ends_on == row.ends_on
+
+  Completion {
     id: row.id,
     course: row.course,
     term: row.term,
     term_ends_on: row.ends_on,
     credits: @credits_of(row),
     names: equivalence.names_of(row.course, row.starts_on, by_course),
-  })
+  }
+}
+
+// A later day adds completions, and changes none.
+pub proof fn completions_only_grow(
+  saved: History,
+  earlier: Day,
+  later: Day,
+  few: Completions,
+  many: Completions,
+  links: [Equivalence],
+) {
+  require earlier <= later
+  require saved.completions_on(earlier, links) == few, saved.completions_on(later, links) == many
+  claim few == many.filter(taken => taken.term_ends_on <= earlier)
+
+  spec ended = saved.rows.filter(row => row.ends_on <= later)
+  ended_rows_stay_ended(saved.rows, earlier, later)
+  ended_rows_give_ended_completions(saved, ended, earlier, links)
+}
+
+proof fn ended_rows_stay_ended(rows: [Stored], earlier: Day, later: Day) {
+  require earlier <= later
+  claim rows.filter(row => row.ends_on <= earlier)
+    == rows.filter(row => row.ends_on <= later).filter(row => row.ends_on <= earlier)
+
+  if rows.size > 0 { ended_rows_stay_ended(rows[..rows.size - 1], earlier, later) }
+}
+
+proof fn ended_rows_give_ended_completions(
+  saved: History,
+  rows: [Stored],
+  on: Day,
+  links: [Equivalence],
+) {
+  require every row in rows { saved.completion_of(row, index_of(links)) returns _ }
+  claim rows.filter(row => row.ends_on <= on).map(row => saved.completion_of(row, index_of(links)))
+    == rows
+      .map(row => saved.completion_of(row, index_of(links)))
+      .filter(taken => taken.term_ends_on <= on)
+
+  if rows.size > 0 {
+    ended_rows_give_ended_completions(saved, rows[..rows.size - 1], on, links)
+  }
 }
 
 // For claims. Each course that the audit counts is a saved row of a term that has reached its last

@@ -12,7 +12,7 @@ fn attempts_with(credits: [Int], pairs: [(Int, Int)]) -> Attempts {
 }
 
 fn chosen(credits: [Int], pairs: [(Int, Int)]) -> List<Int> {
-  attempts_with(credits, pairs).best_choice().keys().sorted()
+  attempts_with(credits, pairs).best_choice().sorted()
 }
 
 test "of several attempts at one course, the one with the most credits counts" {
