@@ -55,6 +55,11 @@ fn Report.new(student_id: Int, program: Str, on: Day, records: Records) -> Repor
     degree.counts_only(option.audit, records.student.completions)
   }
 
+  // The total goes by no program, catalog or exception.
+  claim earned.is_total(
+    result.credits_earned, records.student.completions, records.student.repeatable, records.links,
+  )
+
   Options { available, unavailable } = graduation.options(records, on)
   credits_earned =
     earned.credits_earned(records.student.completions, records.student.repeatable, records.links)
@@ -107,7 +112,9 @@ fn load(edit tx: Tx, record: Record, program: Str, on: Day) -> Records {
   claim if succeeds {
     any completions.history_of(_, _) returned saved {
       any equivalences.reached_from(_, _) returned links {
-        links == result.links and saved.gives(result.student.completions, links, on)
+        links == result.links
+          and saved.gives(result.student.completions, links, on)
+          and result.student.completions == saved.completions_on(on, links)
       }
     }
   }

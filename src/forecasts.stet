@@ -40,6 +40,7 @@ fn Report.new(student_id: Int, program: Str, on: Day, loaded: Loaded) -> Report 
   claim result.student_id == student_id and result.program == program and result.on == on
   claim result.ignored == loaded.ignored
   claim identical(result.catalogs, loaded.future.outlooks(loaded.days))
+  claim result.credits_earned == loaded.future.credits_earned(loaded.days[loaded.days.size - 1])
 
   outlooks = loaded.future.outlooks(loaded.days)
   credits_earned = loaded.future.credits_earned(loaded.days[loaded.days.size - 1])

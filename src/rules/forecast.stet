@@ -24,6 +24,8 @@ pub data Future {
 }
 
 pub fn Future.credits_earned(self, day: Day) -> Credits {
+  claim earned.is_total(result, @history.completions_on(day, @links), @repeatable, @links)
+
   earned.credits_earned(@history.completions_on(day, @links), @repeatable, @links)
 }
 
