@@ -84,7 +84,6 @@ pub fn credits_earned(
 
   best = attempts.best_choice()
   total = attempts.earned_by(best, List.filled_by(completions.size, at => at))
-  prove List.filled_by(completions.size, at => at) == range_list(0, completions.size)
   proof best_choice_is_the_total(attempts, best, total, completions, repeatable, links)
   total
 }
@@ -167,7 +166,6 @@ pub proof fn only_retakes_are_left_out(
   history.names_come_from_chains(saved, completions, links, on)
   spec all = completions.map(taken => taken.id)
   prove has_no_retake(all, completions, repeatable, links)
-  prove units_of(all, completions) == completions.sum(taken => taken.credits.units)
 }
 
 // Two attempts under one code never both count, whatever the links, unless it's repeatable.

@@ -38,7 +38,6 @@ pub fn Attempts.best_choice(self) -> List<Int> {
   claim @is_best(result, range_list(0, @credits.size))
 
   all = List.filled_by(@credits.size, at => at)
-  prove all == range_list(0, @credits.size)
 
   var solved = Solved()
   left = all.filter(at => @credits[at] > 0)
@@ -105,8 +104,6 @@ fn Attempts.best_with(self, counted: Int, left: [Int], edit solved: Solved) -> L
   claim @is_best_with(result, counted, left) and @are_right(solved)
 
   others = left.filter(at => at != counted and not @are_same[counted][at])
-  prove others == @beside(counted, left)
-
   best = @best_among(others, edit solved)
   proof adds_one(self, counted, left, best)
   best + [counted]

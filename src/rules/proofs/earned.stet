@@ -98,8 +98,5 @@ proof fn more_earn_no_less(
     prove every taken in many {
       if counted.has(taken.id) { taken.term_ends_on <= day }
     }
-
-    prove has_no_retake(counted, many, repeatable, links)
-    prove units_of(counted, few) == units_of(counted, many)
   }
 }

@@ -75,23 +75,6 @@ proof fn worth_with(attempts: Attempts, chosen: [Int], counted: Int, left: [Int]
   require attempts.all_earn(left), left.has(counted), attempts.allows(chosen), chosen.has(counted)
   claim attempts.worth(chosen, left)
     == attempts.units(counted) + attempts.worth(chosen, attempts.beside(counted, left))
-
-  worth_without(attempts, chosen, counted, left)
-  worth_around(attempts, chosen, counted, left)
-  prove every at in attempts.against(counted, left) { not chosen.has(at) }
-  prove attempts.worth(chosen, attempts.against(counted, left)) == 0
-}
-
-proof fn worth_at_most(attempts: Attempts, chosen: [Int], among: [Int]) {
-  require every at in among { attempts.units(at) > 0 }
-  claim attempts.worth(chosen, among) <= among.sum(at => attempts.units(at))
-}
-
-proof fn clash_is_mutual(attempts: Attempts) {
-  require attempts.is_square()
-  claim every one: Int {
-    every other: Int { attempts.clash(one, other) == attempts.clash(other, one) }
-  }
 }
 
 proof fn worthless_add_nothing(attempts: Attempts, all: [Int], left: [Int], best: [Int]) {
@@ -99,7 +82,6 @@ proof fn worthless_add_nothing(attempts: Attempts, all: [Int], left: [Int], best
   claim attempts.is_best(best, all)
 
   prove attempts.worth(best, all) == attempts.worth(best, left)
-  prove every other: [Int] { attempts.worth(other, all) <= attempts.worth(other, left) }
 }
 
 proof fn parts_add_up(
@@ -122,7 +104,6 @@ proof fn parts_add_up(
 
   spec inside = left.filter(at => joined.has(at))
   spec outside = left.filter(at => not joined.has(at))
-  clash_is_mutual(attempts)
   prove every at in own { left.has(at) and joined.has(at) }
   prove every at in others { left.has(at) and not joined.has(at) }
   prove every one in own {
@@ -149,9 +130,6 @@ proof fn adds_one(attempts: Attempts, counted: Int, left: [Int], before: [Int]) 
 
   claim attempts.is_best_with(after, counted, left)
 
-  clash_is_mutual(attempts)
-  prove every at in before { left.has(at) and not attempts.clash(counted, at) }
-  prove attempts.allows(after)
   worth_with(attempts, after, counted, left)
   same_worth(attempts, before, after, attempts.beside(counted, left))
 }
@@ -167,9 +145,7 @@ proof fn outweighs_its_rivals(attempts: Attempts, sure: Int, left: [Int], best: 
     if other.has(sure) {
       worth_with(attempts, other, sure, left)
     } else {
-      worth_without(attempts, other, sure, left)
       worth_around(attempts, other, sure, left)
-      worth_at_most(attempts, other, attempts.against(sure, left))
     }
   }
 }
@@ -196,10 +172,6 @@ proof fn one_branch_is_best(
         <= max(attempts.worth(with_it, left), attempts.worth(without_it, left))
     }
   } by {
-    if other.has(pivot) {
-      worth_with(attempts, other, pivot, left)
-    } else {
-      worth_without(attempts, other, pivot, left)
-    }
+    if other.has(pivot) { worth_with(attempts, other, pivot, left) }
   }
 }
