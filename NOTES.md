@@ -3,7 +3,7 @@
 ## Open questions about the spec
 - **Which attempt at a retaken course is in `credits_earned`?** The ticket doesn't mention retakes, and rule 10 says that they earn credit once. Here it's the attempt with the most credits, so the total never falls and is never less than an audit's lines add up to. The alternative is the first attempt.
 - **Do two courses both earn credit if one counts as the other, but only one way?** Here they do, since some program may require both (rule 9) and the total can't depend on the program. So the total can include a course that an audit leaves unused as a retake. The alternative is a total that's less than some audits' lines add up to.
-- **Should an audit fail if its total can't be worked out exactly?** Here it's a 507, since the ticket wants one exact number that's always there. It takes over 100 of a student's courses in one tangle of merges and splits. The alternative is to leave the field out of such a reply, or to mark it as a lower bound.
+- **Should an audit fail if its total can't be worked out exactly?** Here it's a 507, since the ticket wants one exact number that's always there. In made-up records it took over 100 of a student's courses in one tangle of merges and splits. The alternative is to leave the field out of such a reply, or to mark it as a lower bound.
 
 ## Rules that must always hold
 1. I'm never audited under a catalog that I lost through an unapproved break, and approved leave never costs me one.
