@@ -1,5 +1,49 @@
 # Reviews
 
+## 2027-01-07, at ab04651
+Three more bugs, all seen on the built server. The code hasn't changed since the review below, so its two are still open.
+
+Every course here has 3 credits and isn't repeatable. A fall runs from 08-25 to 12-15, and a spring from 01-12 to 05-15. The student may use the catalog, and the audit is on 2027-01-07.
+
+### Bugs
+**1. Renumbering a course silently cuts off the courses that count as it. A student who has finished is told to take it again.**
+- *Input:* H, an honors course, counts as P, with no dates. P is renumbered to Q from 2026-08-01. The catalog of 2026 needs 1 course of Q. The student passes H in 2026FA.
+- *Right answer:* The audit is complete. H still counts as P, and Q is just P's new number. SPEC.md promises to follow a student's courses through renumberings, and a classmate who passed H in 2026SP is complete under the same catalog.
+- *What it did:* H is unused, 1 course remains, `options` is Q, and `is_best_match` is true. The forecast has `requirements_remain`. Posting the renumbering gave no warning.
+- It happens the other way too. If T counts as Q with no dates, and the catalog of 2025 needs P, then T fills that if it was passed in 2026FA, but not in 2026SP.
+- NOTES.md's line that a chain holds if each link covers the term's first day gives this answer. Nothing tells the registrar to enter each such equivalence again under the other number, which does mend it.
+
+**2. A cross-listed course earns twice once it's renumbered, and can finish a degree.**
+- *Input:* A and B are one course, and each counts as the other, with no dates. A is renumbered to A2, and B to B2, both from 2025-08-01. The student passes A2 in 2025FA and B2 in 2026SP. The program needs 6 credits of any course.
+- *Right answer:* `credits_earned` is 3, and 3 credits remain. Rule 10 says that a course earns once after it's renumbered, and README.md says "under all of its numbers". That's the answer for a student who passed A in 2024FA and B in 2025SP.
+- *What it did:* `credits_earned` is 6, both attempts are counted, and the audit is complete. The forecast has 6, and `graduates_on` 2027-01-07. And in a program that needs A2, B2 is unused.
+- NOTES.md's lines on chains and on attempts allow this answer. It differs from bug 2 below, since each number is taken on its own side of the renumbering's day. README.md gives that as the case that's tested.
+
+**3. Students who are saving plans can block the registrar from deleting a term.** The failure took a very heavy load, and no data was lost.
+- *Input:* A term has no enrollment. 24 students each PUT a plan that has just that term and one course, again and again with no pause, which is about 1,700 saves a second. The registrar deletes the term.
+- *Right answer:* A prompt 204, by rule 15: "A plan never blocks the registrar." With 2,000 such plans and nobody saving, it takes 0.01 s.
+- *What it did:* In 3 of 8 tries the DELETE waited 17 to 29 s, and was then a 503, "it can't be done now".
+- Lighter loads only delayed it. One student who kept saving delayed it by 1 or 2 s, and eight by up to 17 s. With 100 who each saved about every 2 s, it took 6 s in one of four tries.
+
+### For the owner to decide
+These follow README.md or NOTES.md, or neither rules them out.
+- **A waiver can open another requirement.** PHYS and CHEM each count as SCI. The program requires both with a `max_age_years` of 1, then 1 course of SCI or BIO, then 6 credits of any course. A student passed PHYS and CHEM in 2025FA and BIO in 2026SP, so only the first line remains. Their adviser waives it. PHYS is then unused as a retake of CHEM, and the last line lacks 3 credits.
+- **A forecast loses a term's courses from the day after it ends, until they're recorded.** They're in `ignored` as `term_ended`, and a student who was forecast to graduate has `requirements_remain`. That's every student with a plan, while grades are awaited.
+- **A PUT of a student with just `program` removes their adviser.** It's a 204, and nobody can then approve or withdraw their exceptions.
+- **A program that can't be finished is accepted,** such as a need of 3 courses from a list of two that aren't repeatable. So is deleting a program from its last catalog while students are in it. Their adviser then can't be changed without changing their program.
+- **A change of credits can't be deleted.** One with a mistyped future date can be given another value, but still takes effect on that day.
+- **A misspelled query is ignored.** An audit with `?date=2025-01-01` is today's, though the reply's `on` does say so.
+
+### Tried, with nothing wrong
+- Upgrading a database that was filled by the program before 3dbe84a, with two copies starting at once. The audit was the same but for its new total, and the first registrar's stored token ended.
+- Two copies of the server: 150 completions that raced with leave or with a change of credits, and 50 POSTs that were sent to both with one key.
+- Cutting the database's connections ten times during 18,000 writes. Each 201 was kept once. Of the 19 that were a 503, 8 had been saved, so a retry needs its key.
+- `TIME_ZONE` on each side of midnight, a database with another date style and zone, pages of courses under an English collation, and credit from February 29.
+- 64 callers putting 1,000 completions of 100 students, and 40 plans whose bodies never arrive.
+- A former adviser, one student's exception deleted through another's path, a key used again for another request, and removing a requirement that has an exception. Malformed needs, dates, ids and cursors.
+- 180 finished degrees with no spare credit, built from a known answer. Of those, 105 had separate lists, and 75 had a core, nested lists for the major and areas of general education. All were complete. No search stopped early, there or in 75 unfinished ones.
+- 40 completed courses that each have 1,000 equivalents both ways, under five catalogs (1 s).
+
 ## 2027-01-07, at 216e0dd
 Two bugs, both where a renumbering's date meets the rule on retakes. Both were seen on the built server.
 
