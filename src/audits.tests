@@ -6,6 +6,7 @@ import ./students
 import ./catalogs
 import ./terms
 import ./rules/requirement { Amount }
+import ./plans
 
 with scenarios, Keys, KeyChecks = test_keys()
 
@@ -610,6 +611,172 @@ test "two courses that an audit takes for one both earn, since a program may req
 
     expect programs.put(2023, [only("INTRO"), only("ADV")]).status() == 204
     expect summary(audit(ann)) == "2023 done" and total_of(ann) == "6.00"
+  })
+}
+
+// The terms from 2025FA to 2027SP, the catalog of 2025 and these courses. S has 6 credits.
+fn set_up_university(codes: Str) {
+  for year in 2025..=2026 {
+    next = year + 1
+    expect terms.put("{year}FA", "{year}-08-25", "{year}-12-15").status() == 204
+    expect terms.put("{next}SP", "{next}-01-12", "{next}-05-15").status() == 204
+  }
+
+  expect catalogs.put(2025, "2025-08-01", "2026-07-31", "2031-07-31").status() == 204
+  for code in codes.words() {
+    courses.add(code, if code == "S" { "6" } else { "3" })
+  }
+}
+
+fn set_program(requirements: [Str]) { expect programs.put(2025, requirements).status() == 204 }
+
+fn renumber(old_code: Str, new_code: Str, from: Str) {
+  expect equivalences.renumber(old_code, new_code, from).status() == 201
+}
+
+// A new student, who passed these in 2025FA, 2026SP and 2026FA. A "-" is a term with none.
+fn student_who_passed(passed: Str) -> Person {
+  (student, _) = students.add("ann")
+  codes = passed.words().list()
+  for at, term in ["2025FA", "2026SP", "2026FA"] {
+    expect enrollment.put(student.id, term).status() == 204
+    if codes[at] != "-" {
+      expect completions.put(student.id, term, codes[at]).status() == 204
+    }
+  }
+
+  student
+}
+
+// What such a student has earned, and what they lack.
+fn outcome_of(passed: Str) -> Text {
+  report = audit(student_who_passed(passed), "?on=2027-01-07")
+  path = "available.0.audit.requirements"
+  var words: List<Text> = ["earns {report.json_at("credits_earned")}"]
+  for at in 0..report.int_at("{path}.size") {
+    code = report.text_at("{path}.{at}.code")
+    match json.decode<Amount>(report.json_at("{path}.{at}.remaining")) {
+      :courses(count) => if count > 0 { words.push("{code} lacks {count}") }
+      :credits(credits) => if credits > 0 { words.push("{code} lacks {credits}") }
+    }
+  }
+
+  if summary(report) == "2025 done" { words.push("done") }
+  words.join(", ")
+}
+
+const six_free: Text = programs.free.replace("4", "6")
+
+test "what counts as a renumbered course counts under both of its numbers, in every term" {
+  with_server(() => {
+    set_up_university("H T P Q")
+    equivalences.add("H", counts_as: "P")
+    equivalences.add("T", counts_as: "Q")
+    renumber("P", "Q", from: "2026-08-01")
+
+    set_program([only("Q")])
+    for passed in ["- - H", "- H -", "- - P"] { expect outcome_of(passed) == "earns 3.00, done" }
+
+    planner = student_who_passed("- - -")
+    expect plans.put(planner, ["2027SP H"]).status() == 204
+    forecast = planner.client.get("/students/{planner.id}/forecast?on=2027-01-07")
+    expect forecast.text_at("catalogs.0.graduates_on") == "2027-05-15"
+
+    set_program([only("P")])
+    expect outcome_of("- T -") == "earns 3.00, done"
+  })
+}
+
+test "any other equivalence keeps its dates, as does one that's left from a renumbering" {
+  with_server(() => {
+    set_up_university("H P Q")
+    back = equivalences.renumber("P", "Q", "2026-08-01").int_at("ids.1")
+    dated = `{"course":"H","counts_as":"P","taken_until":"2026-07-31"}`
+    expect registrar().post("/equivalences", dated).status() == 201
+
+    set_program([only("Q")])
+    expect outcome_of("- H -") == "earns 3.00, done"
+    expect outcome_of("- - H") == "earns 3.00, q lacks 1"
+
+    expect registrar().delete("/equivalences/{back}").status() == 204
+    expect outcome_of("- P -") == "earns 3.00, done"
+    expect outcome_of("- - P") == "earns 3.00, q lacks 1"
+  })
+}
+
+test "a cross-listed course earns once after both of its numbers have changed" {
+  with_server(() => {
+    set_up_university("A B A2 B2")
+    for (one, other) in [("A", "B"), ("B", "A")] {
+      equivalences.add(one, counts_as: other)
+      renumber(one, "{one}2", from: "2025-08-01")
+    }
+
+    set_program([six_free])
+    expect outcome_of("A2 B2 -") == "earns 3.00, free lacks 3.00"
+    set_program([only("A2")])
+    expect outcome_of("- B2 -") == "earns 3.00, done"
+  })
+}
+
+test "both parts of a merge or a split count, though they changed on different days" {
+  with_server(() => {
+    set_up_university("P Q S X")
+    if each("merge", "split") == "merge" {
+      renumber("P", "S", from: "2026-01-01")
+      renumber("Q", "S", from: "2026-08-01")
+    } else {
+      renumber("S", "P", from: "2025-08-01")
+      renumber("S", "Q", from: "2026-01-01")
+    }
+
+    if each(false, true) {
+      equivalences.add("S", counts_as: "X")
+      equivalences.add("X", counts_as: "S")
+    }
+
+    set_program([only("P"), only("Q")])
+    for passed in ["P Q -", "P Q S"] { expect outcome_of(passed) == "earns 6.00, done" }
+    expect outcome_of("- Q -") == "earns 3.00, p lacks 1"
+  })
+}
+
+test "a chain turns between two merges only across an equivalence that leads one way" {
+  with_server(() => {
+    set_up_university("H P Q S R U Z")
+    renumber("P", "S", from: "2026-01-01")
+    renumber("Q", "S", from: "2026-08-01")
+    equivalences.add("H", counts_as: "P")
+    set_program([only("S")])
+    expect outcome_of("- - H") == "earns 3.00, done"
+
+    for part in ["R", "U"] { renumber(part, "Z", from: "2026-08-01") }
+    equivalences.add("P", counts_as: "R")
+    set_program([only("Z")])
+    expect outcome_of("- - S") == "earns 6.00, done"
+
+    equivalences.add("R", counts_as: "P")
+    expect outcome_of("- - S") == "earns 6.00, z lacks 1"
+  })
+}
+
+test "a renumbered course earns once, even if its new number was passed before its old one" {
+  with_server(() => {
+    set_up_university("P Q")
+    renumber("P", "Q", from: "2025-09-01")
+    set_program([six_free])
+    expect outcome_of("Q P -") == "earns 3.00, free lacks 3.00"
+  })
+}
+
+test "an exception that names a new number covers what counts as the old one, in any term" {
+  with_server(() => {
+    (ann, ada) = set_up_renumbered([listing("logic", :courses(1), ["LOGIC"], years: 1)], passed: [])
+    equivalences.add("HUM100", counts_as: "OLD")
+    expect completions.put(ann.id, "2024FA", "HUM100").status() == 204
+    substitute(ada, ann, "logic", "NEW")
+    extend(ada, ann, "logic", "NEW", until: "2027-03-01")
+    expect summary(audit(ann)) == "2023 done"
   })
 }
 
