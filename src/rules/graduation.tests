@@ -51,7 +51,7 @@ test "a catalog that was earned and can't be used comes with the reason" {
 
 // This takes the model in degree.tests back to the saved records, where what a course counts as is
 // still to be worked out. A link covers the courses of these years.
-data ModelLink { from: Str, to: Str, first_year: Int = 1900, last_year: Int = 2999 }
+data ModelLink { from: Str, to: Str, first_year: Int? = none, last_year: Int? = none }
 
 data ModelRecord { courses: List<ModelCourse>, links: List<ModelLink>, repeatable: List<Str> }
 
@@ -94,6 +94,65 @@ fn has_chain(from: Str, to: Str, links: [ModelLink]) -> Bool {
   })
 }
 
+// Each old code and its new one, where two links have the dates of a renumbering.
+fn renumberings_in(links: [ModelLink]) -> List<(Str, Str)> {
+  links
+    .filter(
+      link => link.last_year is some(last) and is_half(link, link.from, link.to, last + 1, links)
+    )
+    .map(link => (link.from, link.to))
+}
+
+// Every chain from the letter that visits none twice, whatever its dates.
+fn chains_from(from: Str, links: [ModelLink]) -> List<List<ModelLink>> {
+  var chains: List<List<ModelLink>> = [[]]
+  onward = links.filter(link => link.to != from)
+  for first in links.filter(link => link.from == from) {
+    for rest in chains_from(first.to, onward) { chains.push([first] + rest) }
+  }
+
+  chains
+}
+
+// Whether a course that was taken in this year may follow the chain, in README.md's words.
+fn may_follow(chain: [ModelLink], year: Int, links: [ModelLink]) -> Bool {
+  all = renumberings_in(links)
+  var has_gone_forward = false, has_gone_back = false
+  for link in chain {
+    is_forward = link.last_year is some(last) and is_half(link, link.from, link.to, last + 1, links)
+    is_back = link.first_year is some(first) and is_half(link, link.to, link.from, first, links)
+    if is_forward or is_back {
+      (was, now) = if is_forward { (link.from, link.to) } else { (link.to, link.from) }
+      if all.any(other => (other.0 == was) != (other.1 == now)) {
+        if is_forward { has_gone_forward = true } else { has_gone_back = true }
+      }
+    } else if year < (link.first_year else year) or year > (link.last_year else year) {
+      return false
+    } else if not has_chain(link.to, link.from, links) {
+      (has_gone_forward, has_gone_back) = (false, false)
+    }
+
+    if has_gone_forward and has_gone_back { return false }
+  }
+
+  true
+}
+
+fn is_half(link: ModelLink, was: Str, now: Str, year: Int, links: [ModelLink]) -> Bool {
+  pair = renumbered(was, now, year)
+  pair.has(link) and pair.all(half => links.has(half))
+}
+
+fn model_names(course: ModelCourse, links: [ModelLink]) -> List<Str> {
+  var names: List<Str> = [course.letter]
+  for chain in chains_from(course.letter, links) {
+    last = chain.last() else continue
+    if not names.has(last.to) and may_follow(chain, course.year, links) { names.push(last.to) }
+  }
+
+  names
+}
+
 // The courses, with what each counts as in an audit of these needs.
 fn ModelRecord.courses_under(self, needs: [ModelNeed]) -> List<ModelCourse> {
   required = letters.filter(letter => {
@@ -101,8 +160,7 @@ fn ModelRecord.courses_under(self, needs: [ModelNeed]) -> List<ModelCourse> {
   })
 
   @courses.map(course => {
-    covering = @links.filter(link => link.first_year <= course.year <= link.last_year)
-    reached = letters.filter(letter => has_chain(course.letter, letter, covering))
+    reached = model_names(course, @links)
     equivalents = reached.filter(letter => not required.any(own => {
       reached.has(own) and has_chain(own, letter, @links) and not has_chain(letter, own, @links)
     }))
@@ -130,8 +188,8 @@ fn ModelRecord.as_saved(self) -> (History, List<Equivalence>) {
   links = @links.map(link => Equivalence {
     course: link.from,
     counts_as: link.to,
-    taken_from: day("{link.first_year}-01-01"),
-    taken_until: day("{link.last_year}-12-31"),
+    taken_from: link.first_year.map(year => day("{year}-01-01")),
+    taken_until: link.last_year.map(year => day("{year}-12-31")),
   })
 
   (saved, links)
@@ -181,6 +239,47 @@ test "each catalog's audit agrees with the model, on any equivalences" (seed: u3
   }
 }
 
+// A chain needs six courses to turn between two merges, which is more than an audit's model has.
+test "a course counts as what the model says, in a tangle of merges and splits" (seed: u32) {
+  var rng = random.new(seed)
+  codes: List<Str> = letters + ["F", "G", "H"]
+  for _ in 0..10 {
+    var record = ModelRecord { courses: [], links: [], repeatable: [] }
+    for _ in 0..4 + rng.below(8) {
+      (at, year) = (rng.below(8), 2024 + rng.below(3))
+      from = codes[at]
+
+      // Most links stay within a group of four, so that those between groups often lead one way.
+      near = codes[at / 4 * 4 + (at + 1 + rng.below(3)) % 4]
+      match rng.below(10) {
+        0 | 1 => record.links.push(ModelLink { from, to: codes[(at + 1 + rng.below(7)) % 8] })
+        2 => record.links.push(renumbered(from, near, year)[rng.below(2)])
+        3 => record.links.append(nearly_renumbered(from, near, year, edit rng))
+        else => record.links.append(renumbered(from, near, year))
+      }
+    }
+
+    rng.shuffle(edit record.links)
+    for letter in codes {
+      record.pass(ModelCourse { ..degree.draw_course(edit rng), letter })
+    }
+
+    (saved, links) = record.as_saved()
+    for at, taken in saved.completions_on(day("2027-03-01"), links) {
+      expect taken.names.sorted().join(" ")
+        == model_names(record.courses[at], record.links).sorted().join(" ")
+    }
+  }
+}
+
+// One of the four dates isn't a renumbering's.
+fn nearly_renumbered(from: Str, to: Str, year: Int, edit rng: random.Rng) -> List<ModelLink> {
+  var pair = renumbered(from, to, year)
+  edit half = pair[rng.below(2)]
+  if rng.below(2) == 0 { half.first_year = year - 1 } else { half.last_year = year }
+  pair
+}
+
 fn one_of(take listed: List<Str>) -> ModelNeed {
   ModelNeed { letters: listed, in_credits: false, amount: 1, years: none }
 }
@@ -209,9 +308,9 @@ test "a course earns credit once, under one number or both, whatever is required
   for _ in 0..10 {
     var record = ModelRecord { ..draw_record(edit rng), repeatable: [] }
     record.links.append(renumbered("A", "B", 2025))
-    record.courses.retain(course => course.letter != if course.year < 2025 { "B" } else { "A" })
-    record.pass(ModelCourse { letter: "A", credits: 3, year: 2024 })
-    record.pass(ModelCourse { letter: "B", credits: 3, year: 2025 })
+    for letter in ["A", "B"] {
+      record.pass(ModelCourse { letter, credits: 3, year: 2023 + rng.below(5) })
+    }
 
     required = letters.filter(_ => rng.below(2) == 0).map(letter => one_of([letter]))
     needs = required + [ModelNeed { ..one_of([]), amount: 9 }]
@@ -256,5 +355,72 @@ test "with no courses that lead one way, a total is all that could count as elec
       record.links.flat_map(link => renumbered(link.from, link.to, 2023 + rng.below(5)))
     electives = ModelNeed { ..one_of([]), in_credits: true, amount: 99 }
     expect record.credits_earned(2027) == credits_counted(record.audits([[electives]])[0])
+  }
+}
+
+// Either of A's two numbers, in place of A.
+fn either_number(letter: Str, edit rng: random.Rng) -> Str {
+  if letter == "A" and rng.below(2) == 0 { "A2" } else { letter }
+}
+
+test "a renumbering changes no audit or total, whichever number each record uses" (seed: u32) {
+  var rng = random.new(seed)
+  for _ in 0..10 {
+    var record = draw_record(edit rng)
+
+    // Another renumbering of A could make this one a part of a merge or a split.
+    for (was, now) in renumberings_in(copy record.links) {
+      if was == "A" or now == "A" {
+        record.links.retain(link => link.from != now or link.to != was)
+      }
+    }
+
+    needs = List.filled_by(3, _ => degree.draw_need_with_exceptions(edit rng))
+    var changed = copy record, changed_needs = copy needs
+    for edit course in changed.courses { course.letter = either_number(course.letter, edit rng) }
+    for edit link in changed.links {
+      link.from = either_number(link.from, edit rng)
+      link.to = either_number(link.to, edit rng)
+    }
+
+    for edit need in changed_needs {
+      need.letters = need.letters.map(letter => either_number(letter, edit rng))
+      need.substitute = need.substitute.map(letter => either_number(letter, edit rng))
+      need.extension = need.extension.map(named => (either_number(named.0, edit rng), named.1))
+    }
+
+    changed.links.append(renumbered("A", "A2", 2023 + rng.below(6)))
+    if record.repeatable.has("A") { changed.repeatable.push("A2") }
+
+    expect changed.credits_earned(2027) == record.credits_earned(2027)
+    expect changed.audits([changed_needs])[0].requirements.map(line => line.remaining)
+      == record.audits([needs])[0].requirements.map(line => line.remaining)
+  }
+}
+
+test "each part of a merge or a split earns, and fills no other's requirement" (seed: u32) {
+  var rng = random.new(seed)
+  for _ in 0..10 {
+    var record = ModelRecord { courses: [], links: [], repeatable: [] }
+
+    // A, B and C are each a part of D or of E, and D is a part of E or another number for it.
+    (parts, is_merge) = (letters[..3], rng.below(2) == 0)
+    for part in letters[..4] {
+      whole: Str = if part == "D" or rng.below(2) == 0 { "E" } else { "D" }
+      (was, now) = if is_merge { (part, whole) } else { (whole, part) }
+      record.links.append(renumbered(was, now, 2023 + rng.below(6)))
+    }
+
+    passed = parts.filter(_ => rng.below(3) > 0)
+    for letter in passed {
+      record.pass(ModelCourse { ..degree.draw_course(edit rng), letter })
+    }
+
+    lines = record.audits([parts.map(part => one_of([part]))])[0].requirements
+    for at, part in parts {
+      expect (lines[at].remaining == :courses(0)) == passed.has(part)
+    }
+
+    expect record.credits_earned(2027) == Credits(record.courses.sum(course => course.credits))
   }
 }
