@@ -24,6 +24,8 @@
 16. My total of credits is the same whatever my program, my catalogs and my exceptions.
 17. As my records stand, my total on a later day is never less than on an earlier one.
 18. If I do just as planned, and nothing else changes, my real total on the last day tried is the one that was forecast.
+19. Outside merges and splits, a course's old and new numbers count as the same courses in any one term.
+20. Merging or splitting alone never makes one part count as another.
 
 ## Other rules
 - Leave keeps the catalogs that a student had, and doesn't earn those that come out during it. Only a term of enrollment earns one.
@@ -40,7 +42,10 @@
 - A student who comes back from a break while a catalog is still in force earns it again. Courses from before a break still count.
 - A course can be recorded, and counts, from its term's last day. Its age runs from that day too, and it counts through the anniversary.
 - A change of credits that would alter a completed course is refused, unless it's marked `is_correction`. Then it applies to everyone who took the course in those terms.
-- An equivalence goes one way, and applies by the first day of the term in which the course was taken. A chain holds if each link covers that day. The course keeps its own credits.
+- A renumbering holds both ways in every term. It's any two equivalences with the dates that POST /renumberings gives them, however they were entered.
+- Any other equivalence keeps its direction, and applies by the first day of the term in which the course was taken. A course always keeps its own credits.
+- A chain follows merges and splits forward or back, and changes between the two only across an equivalence that leads one way. It follows other renumberings freely.
+- A merge or a split goes by different codes, so a renumbering that's entered twice is neither.
 - A code always means one course, and is case-sensitive. A number that's reused for a different course needs a new code.
 - A course that stands for two different ones doesn't make those two the same. Either it counts or they do, whichever gets further. With more than four such completed courses, the search may stop early.
 - Whether a requirement leaves a choice goes by its own need and list, whatever the student's exceptions and whether or not its courses are repeatable.

@@ -1,4 +1,5 @@
-// Which other courses a completed course stands for.
+// Equivalences, and where they lead whatever their dates. counting.stet has where they lead in one
+// term.
 part proofs/equivalence
 
 import graph
@@ -9,102 +10,8 @@ import ./days { Day }
 // are included, and none means no limit. It says nothing of the other direction.
 pub data Equivalence is Row { course: Text, counts_as: Text, taken_from: Day?, taken_until: Day? }
 
-fn Equivalence.covers(self, term_starts_on: Day) -> Bool {
+pub fn Equivalence.covers(self, term_starts_on: Day) -> Bool {
   (@taken_from else term_starts_on) <= term_starts_on <= (@taken_until else term_starts_on)
-}
-
-// For claims. The link holds for a term that starts on that day.
-spec fn holds(link: Equivalence, term_starts_on: Day) -> Bool {
-  (if link.taken_from is some(first) { first <= term_starts_on })
-    and (if link.taken_until is some(last) { term_starts_on <= last })
-}
-
-spec fn leads(from: Str, to: Str, term_starts_on: Day, links: [Equivalence]) -> Bool {
-  opaque
-
-  any link in links {
-    link.course == from and link.counts_as == to and holds(link, term_starts_on)
-  }
-}
-
-// The rule, for claims. The names are the course and all that a chain of these links leads to from
-// it, where every link holds for the term.
-pub spec fn are_names_of(
-  names: [Text],
-  course: Str,
-  term_starts_on: Day,
-  links: [Equivalence],
-) -> Bool {
-  opaque
-
-  leaves_none_out = every link in links {
-    if names.has(link.course) and holds(link, term_starts_on) { names.has(link.counts_as) }
-  }
-
-  adds_none = every at, name in names {
-    name == course or any earlier in 0..at { leads(names[earlier], name, term_starts_on, links) }
-  }
-
-  names.has(course) and leaves_none_out and adds_none
-}
-
-// For claims. The map has each of the links under its own course, and no others.
-pub spec fn is_index_of(by_course: Map<Text, List<Equivalence>>, links: [Equivalence]) -> Bool {
-  (every link in links { by_course.get(link.course) is some(own) and own.has(link) })
-    and every course, own in by_course {
-      every link in own { link.course == course and links.has(link) }
-    }
-}
-
-// The course itself, and then each that it counts as, nearest first. A chain holds if every link
-// covers the term.
-pub fn names_of(
-  course: Str,
-  term_starts_on: Day,
-  by_course: Map<Text, List<Equivalence>>,
-) -> List<Text> {
-  claim result.has(course)
-  claim every links: List<Equivalence> {
-    if is_index_of(by_course, links) { are_names_of(result, course, term_starts_on, links) }
-  }
-
-  reached = graph.reachable([Text(course)], name => next_names(name, term_starts_on, by_course))
-  names = reached.keys()
-  prove every name in names {
-    every next in next_names(name, term_starts_on, by_course) { names.has(next) }
-  }
-
-  prove every links: List<Equivalence> {
-    every one in names {
-      every other in names {
-        if is_index_of(by_course, links) and next_names(one, term_starts_on, by_course).has(other) {
-          leads(one, other, term_starts_on, links)
-        }
-      }
-    }
-  }
-
-  names
-}
-
-fn next_names(
-  course: Str,
-  term_starts_on: Day,
-  by_course: Map<Text, List<Equivalence>>,
-) -> List<Text> {
-  claim every name in result {
-    by_course.get(course) is some(own)
-      and any link in own { link.counts_as == name and holds(link, term_starts_on) }
-  }
-
-  claim if by_course.get(course) is some(own) {
-    every link in own {
-      if holds(link, term_starts_on) { result.has(link.counts_as) }
-    }
-  }
-
-  links = by_course.get(course) else return []
-  links.filter(link => link.covers(term_starts_on)).map(link => copy link.counts_as)
 }
 
 // The rule, for claims. A chain of links goes from one course to the other and none goes back,
@@ -254,7 +161,8 @@ fn reached_by(course: Text, steps: Map<Text, List<Text>>) -> Set<Text> {
   graph.reachable([course], name => copy steps.get(name) else [])
 }
 
-// When a number changes, the old course counts as the new, and the new as the old.
+// When a number changes, the old course counts as the new, and the new as the old. These dates are
+// what mark the two as a renumbering, and they limit neither while both are there.
 pub fn renumbering(old_code: Str, new_code: Str, effective_on: Day) -> List<Equivalence> {
   [
     Equivalence {

@@ -3,6 +3,7 @@
 // it.
 import json { Json }
 import sql { Row }
+import ./counting { index_of }
 import ./credit { CreditChange, Credits }
 import ./days { Day }
 import ./degree { Audit }
@@ -104,7 +105,7 @@ spec fn History.is_made_from(self, taken: Completion, row: Stored, links: [Equiv
     and taken.term == row.term
     and taken.term_ends_on == row.ends_on
     and @was_worth(row, taken.credits)
-    and equivalence.are_names_of(taken.names, row.course, row.starts_on, links)
+    and counting.are_names_of(taken.names, row.course, row.starts_on, links)
 }
 
 pub fn History.completions_on(self, on: Day, links: [Equivalence]) -> Completions {
@@ -116,18 +117,14 @@ pub fn History.completions_on(self, on: Day, links: [Equivalence]) -> Completion
   claim result
     == @rows.filter(row => row.ends_on <= on).map(row => @completion_of(row, index_of(links)))
 
-  by_course = index_of(links)
-  prove equivalence.is_index_of(by_course, links)
+  index = index_of(links)
+  prove counting.is_index_of(index, links)
 
   // allow(slow-guard): a student has at most 300 completions, so comparing their ids is quick.
-  @rows.filter(row => row.ends_on <= on).map(row => @completion_of(row, by_course))
+  @rows.filter(row => row.ends_on <= on).map(row => @completion_of(row, index))
 }
 
-fn index_of(links: [Equivalence]) -> Map<Text, List<Equivalence>> {
-  links.group_by(link => copy link.course)
-}
-
-fn History.completion_of(self, row: Stored, by_course: Map<Text, List<Equivalence>>) -> Completion {
+fn History.completion_of(self, row: Stored, index: counting.Index) -> Completion {
   claim result.term_ends_on == row.ends_on
 
   Completion {
@@ -136,7 +133,7 @@ fn History.completion_of(self, row: Stored, by_course: Map<Text, List<Equivalenc
     term: row.term,
     term_ends_on: row.ends_on,
     credits: @credits_of(row),
-    names: equivalence.names_of(row.course, row.starts_on, by_course),
+    names: counting.names_of(row.course, row.starts_on, index),
   }
 }
 
@@ -234,6 +231,6 @@ pub proof fn names_come_from_chains(
       }
     }
   } by {
-    equivalence.names_are_on_chains(taken.names, row.course, row.starts_on, links)
+    counting.names_are_on_chains(taken.names, row.course, row.starts_on, links)
   }
 }

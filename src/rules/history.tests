@@ -11,7 +11,7 @@ test "a completion has its own course's credits and equivalences, as of its term
     changes: [change("A", 101, 4), change("B", 100, 9), change("A", 0, 3)],
   }
 
-  links = equivalence.renumbering("A", "B", 101)
+  links = [Equivalence { course: "A", counts_as: "B", taken_from: none, taken_until: 100 }]
   [first, second] = history.completions_on(250, links) else panic("both terms have ended")
   expect first.credits == 3 and first.names.join(" ") == "A B"
   expect second.credits == 4 and second.names.join(" ") == "A"

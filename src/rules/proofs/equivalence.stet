@@ -60,7 +60,7 @@ pub proof fn one_way_is_inherited(via: Text, links: [Equivalence]) {
   }
 }
 
-proof fn link_is_a_chain(from: Text, to: Text, links: [Equivalence]) {
+pub proof fn link_is_a_chain(from: Text, to: Text, links: [Equivalence]) {
   claim if has_link(from, to, links) { has_chain(from, to, links) }
 
   prove every link in links {
@@ -70,7 +70,7 @@ proof fn link_is_a_chain(from: Text, to: Text, links: [Equivalence]) {
   }
 }
 
-spec fn has_link(from: Text, to: Text, links: [Equivalence]) -> Bool {
+pub spec fn has_link(from: Text, to: Text, links: [Equivalence]) -> Bool {
   any link in links { link.course == from and link.counts_as == to }
 }
 
@@ -292,17 +292,4 @@ proof fn ranks_are_exact(ranks: Map<Text, Int>, level: [Equivalence], links: [Eq
   } by {
     chain_never_rises(link.counts_as, link.course, steps.count, ranks, links)
   }
-}
-
-// A chain that holds in one term is a chain whatever the dates.
-pub proof fn names_are_on_chains(
-  names: [Text],
-  course: Text,
-  term_starts_on: Day,
-  links: [Equivalence],
-) {
-  require are_names_of(names, course, term_starts_on, links)
-  claim names.has(course) and every name in names { has_chain(course, name, links) }
-
-  search_adds_none(names, course, true, links, names.size)
 }
