@@ -185,3 +185,82 @@ pub proof fn names_are_on_chains(
     stops_are_on_chains(stops, course, term_starts_on, links, stops.size)
   }
 }
+
+// Each of a renumbering's codes counts as the other in every term, whatever else is recorded.
+pub proof fn renumbering_always_holds(
+  names: [Text],
+  course: Text,
+  term_starts_on: Day,
+  links: [Equivalence],
+) {
+  require are_names_of(names, course, term_starts_on, links)
+  claim every other: Text {
+    if renumbering.joins(course, other, links) { names.has(other) }
+  }
+
+  spec start = Stop { course, heading: :either }
+  prove every link in links {
+    if link.course == course
+        and (renumbering.goes_to_new(link, links) or renumbering.goes_to_old(link, links)) {
+      names.has(link.counts_as)
+    }
+  } by {
+    prove leads(start, Stop { course: link.counts_as, heading: :either }, term_starts_on, links)
+      or leads(start, Stop { course: link.counts_as, heading: :forward }, term_starts_on, links)
+      or leads(start, Stop { course: link.counts_as, heading: :back }, term_starts_on, links)
+  }
+}
+
+// Outside merges and splits, a course's old and new numbers count as the same courses in any term.
+pub proof fn both_numbers_count_alike(
+  to_new: Equivalence,
+  to_old: Equivalence,
+  old_names: [Text],
+  new_names: [Text],
+  term_starts_on: Day,
+  links: [Equivalence],
+) {
+  require links.has(to_new), links.has(to_old), renumbering.is_pair(to_new, to_old)
+  require not renumbering.is_merge_or_split(to_new.course, to_new.counts_as, links)
+  require are_names_of(old_names, to_new.course, term_starts_on, links)
+  require are_names_of(new_names, to_new.counts_as, term_starts_on, links)
+  claim every name: Text { old_names.has(name) == new_names.has(name) }
+
+  renumbering_adds_all_names(to_new, old_names, new_names, term_starts_on, links)
+  renumbering_adds_all_names(to_old, new_names, old_names, term_starts_on, links)
+}
+
+// Where the links are one merge or one split, on any days, a part counts as no other part.
+pub proof fn parts_stay_apart(
+  part_code: Text,
+  whole: Text,
+  is_merge: Bool,
+  names: [Text],
+  term_starts_on: Day,
+  links: [Equivalence],
+) {
+  require are_one_merge_or_split(links, whole, is_merge), part_code != whole
+  require are_names_of(names, part_code, term_starts_on, links)
+  claim every name in names { name == part_code or name == whole }
+
+  prove every stops: [Stop] {
+    if are_stops_of(stops, part_code, term_starts_on, links) {
+      every stop in stops { stop.course == part_code or stop.course == whole }
+    }
+  } by {
+    stops_stay_in_part(stops, part_code, whole, is_merge, term_starts_on, links, stops.size)
+  }
+}
+
+// For claims. Each link is half of a renumbering to the whole, or else each is half of one from it.
+pub spec fn are_one_merge_or_split(links: [Equivalence], whole: Text, is_merge: Bool) -> Bool {
+  every link in links {
+    (inward, outward) = (link.counts_as == whole, link.course == whole)
+    inward != outward
+      and if inward == is_merge {
+        renumbering.goes_to_new(link, links)
+      } else {
+        renumbering.goes_to_old(link, links)
+      }
+  }
+}

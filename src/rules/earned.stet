@@ -8,6 +8,7 @@ import ./equivalence { Chains, Equivalence }
 import ./history { History }
 import ./origin { CompletionId }
 import ./placement { Completions }
+import ./renumbering
 import ./requirement { Completion }
 import ./selection { Attempts }
 
@@ -186,4 +187,26 @@ pub proof fn one_code_earns_once(
   }
 
   history.names_come_from_chains(saved, completions, links, on)
+}
+
+// Nor do two under a renumbering's old and new codes, whichever terms they were taken in.
+pub proof fn renumbered_course_earns_once(
+  saved: History,
+  on: Day,
+  completions: [Completion],
+  repeatable: Set<Text>,
+  links: [Equivalence],
+) {
+  require saved.gives(completions, links, on)
+  claim every one in completions {
+    every other in completions {
+      if renumbering.joins(other.course, one.course, links) and not repeatable.has(one.course) {
+        is_retaken_by(one, other, repeatable, links)
+      }
+    }
+  }
+
+  history.names_come_from_chains(saved, completions, links, on)
+  history.names_include_other_numbers(saved, completions, links, on)
+  renumbering.joins_both_ways(links)
 }

@@ -10,6 +10,7 @@ import ./degree { Audit }
 import ./equivalence { Equivalence }
 import ./origin { CompletionId }
 import ./placement { Completions }
+import ./renumbering
 import ./requirement { Completion }
 
 // A completion, with the first and last days of its term.
@@ -232,5 +233,31 @@ pub proof fn names_come_from_chains(
     }
   } by {
     counting.names_are_on_chains(taken.names, row.course, row.starts_on, links)
+  }
+}
+
+pub proof fn names_include_other_numbers(
+  history: History,
+  completions: [Completion],
+  links: [Equivalence],
+  on: Day,
+) {
+  require history.gives(completions, links, on)
+  claim every taken in completions {
+    every other: Text {
+      if renumbering.joins(taken.course, other, links) { taken.names.has(other) }
+    }
+  }
+
+  prove every taken in completions {
+    every row in history.rows {
+      if history.is_made_from(taken, row, links) {
+        every other: Text {
+          if renumbering.joins(taken.course, other, links) { taken.names.has(other) }
+        }
+      }
+    }
+  } by {
+    counting.renumbering_always_holds(taken.names, row.course, row.starts_on, links)
   }
 }

@@ -28,6 +28,25 @@ pub spec fn goes_to_old(link: Equivalence, links: [Equivalence]) -> Bool {
   any other in links { is_pair(other, link) }
 }
 
+// For claims. One of the two codes was renumbered to the other.
+pub spec fn joins(one: Text, other: Text, links: [Equivalence]) -> Bool {
+  opaque
+
+  any link in links {
+    link.course == one
+      and link.counts_as == other
+      and (goes_to_new(link, links) or goes_to_old(link, links))
+  }
+}
+
+pub proof fn joins_both_ways(links: [Equivalence]) {
+  claim every one: Text {
+    every other: Text {
+      if joins(one, other, links) { joins(other, one, links) }
+    }
+  }
+}
+
 // The rule, for claims. Another renumbering has just one of this one's old and new codes.
 pub spec fn is_merge_or_split(old_code: Text, new_code: Text, links: [Equivalence]) -> Bool {
   any other in links {

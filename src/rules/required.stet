@@ -4,6 +4,7 @@ import ./days { Day }
 import ./equivalence { Chains, Equivalence }
 import ./history { History }
 import ./placement { Transcript }
+import ./renumbering
 import ./repeats
 import ./requirement { Completion, Exception, Requirement }
 
@@ -172,8 +173,8 @@ pub proof fn required_courses_are_not_retakes(
 }
 
 // Whatever is required, a course that isn't repeatable is still one course with another attempt
-// under its own code, or under a code that counts as it and that it leads back to, as after a
-// renumbering.
+// under its own code, under the other code of a renumbering, or under any code that counts as it
+// and that it leads back to.
 pub proof fn retakes_are_still_retakes(
   saved: History,
   on: Day,
@@ -186,9 +187,11 @@ pub proof fn retakes_are_still_retakes(
     is_view_of(seen, requirements, student, links)
   claim every i, one in student.completions {
     every j, other in student.completions {
-      is_renumbered =
+      is_renumbered = renumbering.joins(other.course, one.course, links)
+      leads_back =
         other.names.has(one.course) and equivalence.has_chain(one.course, other.course, links)
-      if (one.course == other.course or is_renumbered) and not student.repeatable.has(one.course) {
+      if (one.course == other.course or is_renumbered or leads_back)
+          and not student.repeatable.has(one.course) {
         repeats.are_one_course(
           seen.completions[i],
           seen.completions[j],
@@ -200,6 +203,8 @@ pub proof fn retakes_are_still_retakes(
   }
 
   history.names_come_from_chains(saved, student.completions, links, on)
+  history.names_include_other_numbers(saved, student.completions, links, on)
+  renumbering.joins_both_ways(links)
   prove every at, taken in student.completions {
     every name in taken.names {
       if equivalence.has_chain(name, taken.course, links) { seen.completions[at].names.has(name) }
