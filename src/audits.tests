@@ -780,6 +780,28 @@ test "an exception that names a new number covers what counts as the old one, in
   })
 }
 
+test "repeatable courses count each time, though they count as a listed one that isn't" {
+  with_server(() => {
+    set_up_university("BAND CHOIR ARTS DRAW")
+    for code in ["BAND", "CHOIR"] {
+      body = `{"title":"An ensemble","is_repeatable":true}`
+      expect registrar().put("/courses/{code}", body).status() == 204
+      equivalences.add(code, counts_as: "ARTS")
+    }
+
+    set_program([listing("arts", :courses(1), ["ARTS", "DRAW"]), six_free])
+    for passed in ["BAND BAND BAND", "BAND CHOIR BAND"] {
+      expect outcome_of(passed) == "earns 9.00, done"
+    }
+
+    expect outcome_of("BAND ARTS BAND") == "earns 9.00, free lacks 3.00"
+    expect unused(audit(student_who_passed("BAND ARTS BAND"), "?on=2027-01-07")) == "ARTS"
+
+    set_program([listing("arts", :credits(6), ["ARTS", "DRAW"])])
+    expect outcome_of("BAND BAND -") == "earns 6.00, done"
+  })
+}
+
 // A plain model of the saved records, for what no proof sees: which rows the statements save and
 // load. Students, terms and courses are known by their positions.
 data Taken { student: Int, term: Int, course: Int }
