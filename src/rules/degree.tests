@@ -61,6 +61,7 @@ fn ModelNeed.accepts(self, course: ModelCourse, year: Int) -> Bool {
 
 // Whether only one of the two may count, as NOTES.md has it.
 fn is_retake(one: ModelCourse, other: ModelCourse, needs: [ModelNeed], repeatable: [Str]) -> Bool {
+  if repeatable.has(one.letter) and repeatable.has(other.letter) { return false }
   candidates: List<Str> = [one.letter, other.letter] + needs.flat_map(need => copy need.letters)
   candidates.any(letter => {
     one.counts_as(letter) and other.counts_as(letter) and not repeatable.has(letter)

@@ -424,3 +424,22 @@ test "each part of a merge or a split earns, and fills no other's requirement" (
     expect record.credits_earned(2027) == Credits(record.courses.sum(course => course.credits))
   }
 }
+
+test "each repeatable course counts wherever it would alone, on any equivalences" (seed: u32) {
+  var rng = random.new(seed)
+  for _ in 0..10 {
+    var record = draw_record(edit rng)
+    record.repeatable = record.courses.map(course => course.letter)
+
+    // The need can't be met, so no course is left over.
+    needs = [
+      ModelNeed { ..degree.draw_need_with_exceptions(edit rng), in_credits: true, amount: 99 },
+    ]
+    alone = record.courses.map(course => {
+      credits_counted(ModelRecord { ..record, courses: [course] }.audits([needs])[0])
+    })
+
+    expect credits_counted(record.audits([needs])[0]) == alone.sum()
+    expect record.credits_earned(2027) == Credits(record.courses.sum(course => course.credits))
+  }
+}

@@ -15,7 +15,7 @@ pub data Groupings { ways: List<Grouping>, is_all: Bool }
 const most_ways = 16
 
 // The rule, for claims. Both count as a course that isn't repeatable, and that's one of the two or
-// one that the program lists.
+// one that the program lists. Two that are both repeatable are never attempts at one.
 pub spec fn are_one_course(
   one: Completion,
   other: Completion,
@@ -24,6 +24,7 @@ pub spec fn are_one_course(
 ) -> Bool {
   opaque
 
+  if repeatable.has(one.course) and repeatable.has(other.course) { return false }
   any name in one.names {
     other.names.has(name)
       and not repeatable.has(name)
