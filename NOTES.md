@@ -49,6 +49,7 @@
 - A code always means one course, and is case-sensitive. A number that's reused for a different course needs a new code.
 - A course that stands for two different ones doesn't make those two the same. Either it counts or they do, whichever gets further. With more than four such completed courses, the search may stop early.
 - Whether a requirement leaves a choice goes by its own need and list, whatever the student's exceptions and whether or not its courses are repeatable.
+- Two completed courses that are both repeatable are never attempts at one, whatever they count as. One that isn't repeatable may still be an attempt with each, and then either it counts or they do.
 - A repeatable course may meet a need for all of a list by itself.
 - A list of one course's old and new numbers is a choice.
 - The search stops after about 0.15 s for each catalog, and the audit says so.

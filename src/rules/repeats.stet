@@ -196,15 +196,19 @@ fn compare_all(
 
   names = completions.map(taken => Set.of(taken.names))
   counted_once = completions.map(taken => names_that_count_once(taken, requirements, repeatable))
+  is_repeatable = completions.map(taken => repeatable.has(taken.course))
 
   prove every one in 0..completions.size {
     every other in 0..completions.size {
-      (overlap(counted_once[one], names[other]) or overlap(counted_once[other], names[one]))
+      (not (is_repeatable[one] and is_repeatable[other])
+          and (overlap(counted_once[one], names[other])
+            or overlap(counted_once[other], names[one])))
         == are_one_course(completions[one], completions[other], requirements, repeatable)
     }
   }
 
   List.filled_by(completions.size, one => List.filled_by(completions.size, other => {
+    if is_repeatable[one] and is_repeatable[other] { return false }
     overlap(counted_once[one], names[other]) or overlap(counted_once[other], names[one])
   }))
 }
