@@ -12,7 +12,7 @@ import ./enrollment
 with scenarios, Keys, KeyChecks = test_keys()
 
 // Whether the database commits this statement, which no route has checked.
-fn is_committed(statement: sql.Statement) -> Bool {
+pub fn is_committed(statement: sql.Statement) -> Bool {
   with db.Pool = db.new_pool(), db.Db = test_db.of_scene() {
     db.transaction(tx => tx.execute(statement)) catch _ { return false }
     true

@@ -232,6 +232,31 @@ test "a token's POST and each DELETE take no body or an empty one, and refuse an
   })
 }
 
+// A change that reads or writes a plan's rows can deadlock or conflict with each save of that plan.
+test "none of the registrar's changes touches a plan, even through a foreign key" {
+  with_university(() => {
+    (ann, _) = students.add("ann")
+    expect enrollment.put(ann.id, "2024FA").status() == 204
+    expect plans.put(ann, ["2024FA CS101 CS110", "2025SP CS101 CS110"]).status() == 204
+
+    // From here on, a statement fails if it names the table, or leads to any write to it.
+    expect database.is_committed("alter table planned_term rename to out_of_reach")
+    expect database.is_committed(
+      "create function refuse() returns trigger language plpgsql as 'begin raise division_by_zero; end'"
+    )
+    expect database.is_committed(
+      "create trigger refuse before insert or update or delete on out_of_reach execute function refuse()"
+    )
+
+    expect terms.put("2025SP", "2025-01-11", "2025-05-16").status() == 204
+    for (method, path, body) in saves + without_body.map(((verb, route)) => (verb, route, "")) {
+      if path.contains("/exceptions") or path.ends_with("/plan") { continue }
+      expect registrar().call(method, path, body).status()
+        == if method == "POST" { 201 } else { 204 }
+    }
+  })
+}
+
 test "a token that's asked for with an expiry is refused, and the old one still works" {
   with_server(() => {
     ann = add_person("ann", "student")
