@@ -20,7 +20,7 @@
 12. If I do just as planned, and nothing else changes, my real audit under a catalog is complete on its `graduates_on`, and on no earlier day tried, unless a search stopped early.
 13. A plan never changes my real audit, enrollment or completed courses.
 14. A plan never stands in for leave, or for enrollment in a term that has begun.
-15. A plan never blocks the registrar.
+15. A plan never blocks the registrar, even while it's being saved.
 16. My total of credits is the same whatever my program, my catalogs and my exceptions.
 17. As my records stand, my total on a later day is never less than on an earlier one.
 18. If I do just as planned, and nothing else changes, my real total on the last day tried is the one that was forecast.
@@ -63,7 +63,8 @@
 - An audit may use 256 MiB and 30 s. That's enough for a student who holds 15 catalogs with a program of 1 MB in each. With 20 it's a 507. A forecast may use 1 GiB and 10 minutes.
 - A student can have 300 completed courses and 200 exceptions, and a program 100 requirements. Credits have two decimal places, and dates are in the years 1900 to 2999.
 - POST of a token and each DELETE take no body or `{}`, as a completion does. Any other is a 400.
-- A plan holds 20 terms and 100 courses at most, and may have past terms. Deleting a term takes it out of every plan.
+- A plan holds 20 terms and 100 courses at most, and may have past terms. Deleting a term takes it out of every plan, and entering it again doesn't bring it back.
+- A save of a plan that meets the deletion of one of its terms either succeeds and loses that term, or is refused as naming an unknown term.
 - Deleting a plan succeeds even if there's none. Whoever may not change a plan gets the 403 or the 404, whatever their body holds.
 - A forecast tries `on`, and each later last day of a planned term, even one of leave or with no courses. A planned term that starts after `on` counts as enrolled, unless leave is recorded for it.
 - A planned course counts as if completed in its term, unless it's recorded there, the term has ended or doesn't count as enrolled, or the course has no credits in it.

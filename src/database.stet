@@ -184,7 +184,6 @@ pub Migrations is db.Schema {
         """,
     ),
 
-    // A plan never blocks the registrar, so a term that's deleted leaves every plan.
     db.step(
       "create_planned_term",
       """
@@ -196,5 +195,28 @@ pub Migrations is db.Schema {
         create index planned_term_by_term on planned_term (term)
         """,
     ),
+
+    // A plan never blocks the registrar, so deleting a term mustn't touch any plan's rows, as a
+    // foreign key would. Instead a term gets a new `entry` each time it's added, and a planned term
+    // only counts while that entry is there. Rows from before these steps all have entry 0.
+    db.step(
+      "add_term_entry",
+      """
+        create sequence term_entries;
+        alter table term add column entry bigint not null default 0;
+        alter table term alter column entry set default nextval('term_entries')
+        """,
+    ),
+
+    // An older build would save plans under the wrong entry, and show terms that they've lost.
+    db.step(
+      "plan_a_term_by_its_entry",
+      """
+        alter table planned_term
+          add column term_entry bigint not null default 0,
+          drop constraint planned_term_term_fkey;
+        drop index planned_term_by_term
+        """,
+    ).block_rollback(),
   ]
 }

@@ -112,6 +112,25 @@ test "an upgrade ends a token that was stored for the first registrar, and no ot
   })
 }
 
+test "an upgrade keeps each plan, and a term that's then deleted leaves it for good" {
+  old_rows: List<Sql> = [
+    "insert into term values ('A', '2027-01-12', '2027-05-15', true), ('B', '2027-08-25', '2027-12-15', true)",
+    "insert into course values ('CS101', 'Programming', false)",
+    "insert into account (name, role) values ('ann', 'student')",
+    "insert into student (id, program) values (2, 'BS-CS')",
+    "insert into planned_term select 2, code, array['CS101'] from term",
+  ]
+
+  test_db.run(main, database.Migrations.steps[..16], inserts: old_rows, scene: () => {
+    expect terms.put("A", "2027-01-11", "2027-05-15").status() == 204
+    expect registrar().get("/students/2/plan").body == plans.body_of(["A CS101", "B CS101"])
+
+    expect registrar().delete("/terms/B").status() == 204
+    expect terms.put("B", "2027-08-25", "2027-12-15").status() == 204
+    expect registrar().get("/students/2/plan").body == plans.body_of(["A CS101"])
+  })
+}
+
 fn with_university(scene: fn()) {
   with_server(() => {
     catalogs.add(2024)

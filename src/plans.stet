@@ -16,11 +16,13 @@ pub fn add_routes(edit router: http.Router<Text>) {
   router.change("DELETE /students/:id/plan", delete_plan)
 }
 
-// Its terms are in calendar order.
+// Its terms are in calendar order. The row of a term that was deleted stays until the plan is next
+// saved or deleted, and the join leaves it out, even if its code has been entered again.
 pub fn plan_of(edit tx: Tx, record: Record) -> List<PlannedTerm> {
   tx.all<PlannedTerm>("""
     select term.code, term.starts_on, term.ends_on, planned_term.courses
-    from {access.planned_terms(record)} join {access.terms()} on term.code = planned_term.term
+    from {access.planned_terms(record)} join {access.terms()}
+      on term.code = planned_term.term and term.entry = planned_term.term_entry
     order by term.starts_on
     """)
 }
@@ -49,7 +51,9 @@ fn put_plan(caller: SignedIn<Text>, edit tx: Tx, id: Int, body: http.Later<NewPl
   for planned in new.terms {
     codes = planned.courses.map(code => Text(code))
     tx.execute("""
-      insert into {table} (student_id, term, courses) values ({id}, {planned.term}, {codes}::text[])
+      insert into {table} (student_id, term, term_entry, courses) values (
+        {id}, {planned.term}, (select entry from {access.terms()} where code = {planned.term}),
+        {codes}::text[])
       """)
   }
 }

@@ -128,6 +128,9 @@ test "a term that's planned can be moved, or deleted from every plan" {
     expect registrar().delete("/terms/2027FA").status() == 204
     expect terms.put("2027FA", "2027-08-25", "2027-12-15").status() == 204
     for student in people { expect saved(student) == body_of(["2027SP B"]) }
+
+    expect put(people[0], ["2027FA A"]).status() == 204
+    expect saved(people[0]) == body_of(["2027FA A"]) and saved(people[1]) == body_of(["2027SP B"])
   })
 }
 
@@ -158,6 +161,7 @@ test "a term is deleted even while it's being planned, and is left in no plan" {
       reply.status()
     }))
 
+    expect terms.put("2027FA", "2027-08-25", "2027-12-15").status() == 204
     outcome = (statuses[1], saved(ann))
     expect statuses[0] == 204
     expect outcome == (204, body_of(["2027SP B"])) or outcome == (400, body_of([]))
