@@ -16,9 +16,12 @@ import ./rules/credit { Credits }
 import ./rules/days { Day }
 import ./rules/degree
 import ./rules/earned
+import ./rules/equivalence { Equivalence }
 import ./rules/graduation { Available, Options, Records, Unavailable }
+import ./rules/history { History }
 import ./rules/placement { Transcript }
-import ./rules/rights { Catalog }
+import ./rules/requirement { Exception, Requirement }
+import ./rules/rights { Catalog, Term }
 
 pub fn add_routes(edit router: http.Router<Text>) {
   // With a time limit of its own, an audit isn't stopped for the CPU time that it has used in all.
@@ -33,6 +36,49 @@ pub data WhatIf is http.Query { on: Day? = none, program: Code? = none }
 pub fn WhatIf.program_and_day(self, edit tx: Tx, record: Record) -> (Text, Day) {
   if @program is some(other) { programs.check_exists(edit tx, other) }
   (Text(@program else record.student.program), @on else clock.today(edit tx))
+}
+
+// What an audit reads from the database.
+data Loaded {
+  terms: List<Term>,
+  catalogs: List<Catalog>,
+  requirements: List<Requirement>,
+  history: History,
+  exceptions: List<Exception>,
+  repeatable: Set<Text>,
+  links: List<Equivalence>,
+}
+
+// Chains may be long, so they're followed where they hold up no other request.
+fn Loaded.into_records(take self, request: http.Request, on: Day) -> Records {
+  spec loaded = (old self)
+
+  claim if succeeds {
+    loaded.history.gives(result.student.completions, loaded.links, on)
+      and result.student.completions == loaded.history.completions_on(on, loaded.links)
+  }
+
+  claim if succeeds {
+    result.terms == loaded.terms
+      and result.catalogs == loaded.catalogs
+      and identical(result.requirements, loaded.requirements)
+      and result.student.exceptions == loaded.exceptions
+      and identical(result.student.repeatable, loaded.repeatable)
+      and result.links == loaded.links
+  }
+
+  completed = request.compute(() => @history.completions_on(on, @links))
+  Records {
+    terms: @terms,
+    catalogs: @catalogs,
+    requirements: @requirements,
+    student: Transcript {
+      completions: completed,
+      exceptions: @exceptions,
+      repeatable: @repeatable,
+    },
+    links: @links,
+  }
 }
 
 data Report is Json {
@@ -75,30 +121,38 @@ fn show_audit(caller: SignedIn<Text>, request: http.Request, id: Int, what_if: W
 
   // The reply is the report on the records, under the program and on the day that were asked for.
   claim if succeeds {
-    any load(_, _, program, on) returned records {
-      identical(result, json.encode_raw(Report(id, program, on, records)))
-        and (if what_if.on is some(day) { on == day })
-        and (if what_if.program is some(other) { program == other })
+    any load(_, _, program, on) returned loaded {
+      any Loaded.into_records(given, _, made_on) returned records {
+        identical(given, loaded)
+          and made_on == on
+          and identical(result, json.encode_raw(Report(id, program, on, records)))
+          and (if what_if.on is some(day) { on == day })
+          and (if what_if.program is some(other) { program == other })
+      }
     }
   }
 
   // Each course that it counts has the credits of its term, by the rows that were read.
   claim if succeeds {
-    any load(_, _, program, on) returned records {
-      if Report(id, program, on, records) returns report {
-        identical(result, json.encode_raw(report))
-          and any completions.history_of(_, _) returned saved {
-            every option in report.available { saved.has_credits_of(option.audit, on) }
-          }
+    any load(_, _, program, on) returned _ {
+      any Loaded.into_records(_, _, _) returned records {
+        if Report(id, program, on, records) returns report {
+          identical(result, json.encode_raw(report))
+            and any completions.history_of(_, _) returned saved {
+              every option in report.available { saved.has_credits_of(option.audit, on) }
+            }
+        }
       }
     }
   }
 
-  (program, on, records) = db.snapshot(tx => {
+  (program, on, loaded) = db.snapshot(tx => {
     record = access.open_record(edit tx, caller, id)
     (program, on) = what_if.program_and_day(edit tx, record)
     (program, on, load(edit tx, record, program, on))
   })
+
+  records = loaded.into_records(request, on)
 
   // The search may be long and the report large, so both are done where they hold up no other
   // request, and after the database's connection has been given back.
@@ -108,22 +162,17 @@ fn show_audit(caller: SignedIn<Text>, request: http.Request, id: Int, what_if: W
   reply
 }
 
-fn load(edit tx: Tx, record: Record, program: Str, on: Day) -> Records {
+fn load(edit tx: Tx, record: Record, program: Str, on: Day) -> Loaded {
   claim if succeeds {
-    any completions.history_of(_, _) returned saved {
-      any equivalences.reached_from(_, _) returned links {
-        links == result.links
-          and saved.gives(result.student.completions, links, on)
-          and result.student.completions == saved.completions_on(on, links)
-      }
-    }
+    (any completions.history_of(_, _) returned saved { saved == result.history })
+      and any equivalences.reached_from(_, _) returned links { links == result.links }
   }
 
   claim if succeeds {
     (any enrollment.calendar_of(_, _) returned terms { terms == result.terms })
-      and (any courses.repeatable(_) returned codes { identical(codes, result.student.repeatable) })
+      and (any courses.repeatable(_) returned codes { identical(codes, result.repeatable) })
       and any exceptions.exceptions_in(_, _, asked) returned found {
-        asked == program and found == result.student.exceptions
+        asked == program and found == result.exceptions
       }
   }
 
@@ -153,17 +202,15 @@ fn load(edit tx: Tx, record: Record, program: Str, on: Day) -> Records {
   terms = enrollment.calendar_of(edit tx, record)
   usable = catalogs.filter(catalog => rights.is_usable(catalog, terms, on))
 
-  saved = completions.history_of(edit tx, record)
-  links = equivalences.reached_from(edit tx, saved.rows.map(row => copy row.course))
-  Records {
+  history = completions.history_of(edit tx, record)
+  links = equivalences.reached_from(edit tx, history.rows.map(row => copy row.course))
+  Loaded {
     terms,
     catalogs,
     requirements: programs.requirements_of(edit tx, program, usable.map(catalog => catalog.year)),
-    student: Transcript {
-      completions: saved.completions_on(on, links),
-      exceptions: exceptions.exceptions_in(edit tx, record, program),
-      repeatable: courses.repeatable(edit tx),
-    },
+    history,
+    exceptions: exceptions.exceptions_in(edit tx, record, program),
+    repeatable: courses.repeatable(edit tx),
     links,
   }
 }
