@@ -1,9 +1,9 @@
 # Notes
 
 ## Open questions about the spec
-- **Which attempt at a retaken course is in `credits_earned`?** The ticket doesn't mention retakes, and rule 10 says that they earn credit once. Here it's the attempt with the most credits, so the total never falls and is never less than an audit's lines add up to. The alternative is the first attempt.
-- **Do two courses both earn credit if one counts as the other, but only one way?** Here they do, since some program may require both (rule 9) and the total can't depend on the program. So the total can include a course that an audit leaves unused as a retake. The alternative is a total that's less than some audits' lines add up to.
-- **Should an audit fail if its total can't be worked out exactly?** Here it's a 507, since the ticket wants one exact number that's always there. In made-up records it took over 100 of a student's courses in one tangle of merges and splits. The alternative is to leave the field out of such a reply, or to mark it as a lower bound.
+- **Should a merge that's split back into the same codes keep its parts apart?** If P and Q become S, and S then becomes P and Q, a chain goes forward from P to Q, so they count as each other and earn once. Here the rule on chains holds, and rule 20 is read as merging alone or splitting alone. To undo a merge, the registrar deletes its equivalences.
+- **Should a plain equivalence from a part to its whole let it count as the other parts?** Here it does, since that chain only follows the merge back. The alternative is to give such an equivalence the merge's direction.
+- **Does a chain that turns round in a merge or a split still lead back?** Here it does, for what leads one way and for the total, since those rules were to stay. So if P counts as Q and the two are merged, P no longer leads to Q one way, and they earn once.
 
 ## Rules that must always hold
 1. I'm never audited under a catalog that I lost through an unapproved break, and approved leave never costs me one.
@@ -35,6 +35,9 @@
 - A degree has no total of credits as a requirement of its own, since every course would then fill two. The registrar states the balance as electives that take any course. `credits_earned` is only shown.
 - `credits_earned` has every course that's completed by `on`, even if it's unused, too old or from before a break. A waiver earns nothing. In a forecast it's the total on the last day tried.
 - In that total, two completed courses are attempts at one if the first isn't repeatable, the second counts as it, and equivalences of any dates lead back. It's the most that can be counted with no two such attempts.
+- Of the attempts at a retaken course, the total has the one with the most credits.
+- Two courses both earn if one counts as the other only one way, even where an audit leaves one unused as a retake.
+- The total is always exact. If it can't be worked out, the audit or the forecast is a 507.
 - There are no grades. The registrar records a course only if the student earned its credit.
 - A term earns the catalog that's in force on the term's first day, from that day on.
 - A required term with neither enrollment nor leave is a break from its first day. Recording either later mends it.

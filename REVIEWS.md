@@ -1,4 +1,5 @@
 # Reviews
+The five bugs below have since been fixed, as has the repeatable course that counted once.
 
 ## 2027-01-07, at ab04651
 Three more bugs, all seen on the built server. The code hasn't changed since the review below, so its two are still open.
