@@ -208,5 +208,4 @@ pub proof fn renumbered_course_earns_once(
 
   history.names_come_from_chains(saved, completions, links, on)
   history.names_include_other_numbers(saved, completions, links, on)
-  renumbering.joins_both_ways(links)
 }

@@ -123,12 +123,10 @@ fn all_lead_back(links: [Equivalence]) -> Bool {
     reach = chains.reach_of(link.course)
     if not reach.one_way.is_empty() { return false }
 
-    proof within_is_a_chain(link.course, link.course, Steps { count: 0 }, links)
     prove every course in reach.all {
       every other: Text { not leads_one_way(course, other, links) }
     } by {
       one_way_is_inherited(course, links)
-      prove not reach.one_way.has(other)
     }
 
     checked.add_all(reach.all)

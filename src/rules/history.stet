@@ -119,7 +119,6 @@ pub fn History.completions_on(self, on: Day, links: [Equivalence]) -> Completion
     == @rows.filter(row => row.ends_on <= on).map(row => @completion_of(row, index_of(links)))
 
   index = index_of(links)
-  prove counting.is_index_of(index, links)
 
   // allow(slow-guard): a student has at most 300 completions, so comparing their ids is quick.
   @rows.filter(row => row.ends_on <= on).map(row => @completion_of(row, index))

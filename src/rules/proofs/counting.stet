@@ -58,8 +58,6 @@ proof fn renumbering_adds_all_names(
   require are_names_of(other_names, link.counts_as, term_starts_on, links)
   claim every name in other_names { own_names.has(name) }
 
-  spec next = Stop { course: link.counts_as, heading: :either }
-  prove leads(Stop { course: link.course, heading: :either }, next, term_starts_on, links)
   prove every many: [Stop] {
     every few: [Stop] {
       if are_stops_of(many, link.course, term_starts_on, links)
@@ -90,22 +88,6 @@ spec fn is_in_part(
     or (stop.course == whole and has_part and (stop.heading == inward or has_one_part))
 }
 
-proof fn step_stays_in_part(
-  link: Equivalence,
-  from: Stop,
-  to: Stop,
-  part_code: Text,
-  whole: Text,
-  is_merge: Bool,
-  term_starts_on: Day,
-  links: [Equivalence],
-) {
-  require are_one_merge_or_split(links, whole, is_merge), part_code != whole
-  require links.has(link), crosses(link, from, to, term_starts_on, renumbering.kind_of(link, links))
-  require is_in_part(from, part_code, whole, is_merge, links)
-  claim is_in_part(to, part_code, whole, is_merge, links) by { cases is_merge }
-}
-
 proof fn stops_stay_in_part(
   stops: [Stop],
   part_code: Text,
@@ -122,23 +104,4 @@ proof fn stops_stay_in_part(
 
   if count == 0 { return }
   stops_stay_in_part(stops, part_code, whole, is_merge, term_starts_on, links, count - 1)
-  last = stops[count - 1]
-  prove every earlier in 0..count - 1 {
-    every link in links {
-      if crosses(link, stops[earlier], last, term_starts_on, renumbering.kind_of(link, links)) {
-        is_in_part(last, part_code, whole, is_merge, links)
-      }
-    }
-  } by {
-    step_stays_in_part(
-      link,
-      stops[earlier],
-      last,
-      part_code,
-      whole,
-      is_merge,
-      term_starts_on,
-      links,
-    )
-  }
 }

@@ -115,7 +115,7 @@ proof fn search_adds_none(
 
     // Going backward, it starts the chain.
     link_is_a_chain(name, found[earlier], links)
-    chains_join(name, found[earlier], start, links)
+    chains_join(name, found[earlier], start, links)  // The rest of it was found earlier.
   }
 }
 
@@ -265,10 +265,6 @@ proof fn ranks_are_exact(ranks: Map<Text, Int>, level: [Equivalence], links: [Eq
   require every link in level { not leads_one_way(link.course, link.counts_as, level) }
   claim every link in links {
     link.is_level(ranks) != leads_one_way(link.course, link.counts_as, links)
-  }
-
-  prove every link in links { has_chain(link.course, link.counts_as, links) } by {
-    link_is_a_chain(link.course, link.counts_as, links)
   }
 
   prove every link in level { has_chain(link.counts_as, link.course, level) } by {
