@@ -1,5 +1,6 @@
 // What each equivalence means to a chain. A renumbering is saved as two plain equivalences, so it's
 // known only by their dates, and ends when either is deleted.
+import ./days { Day }
 import ./equivalence { Equivalence }
 
 pub type Kind =
@@ -18,6 +19,16 @@ pub spec fn is_pair(to_new: Equivalence, to_old: Equivalence) -> Bool {
     and to_new.taken_until is some(last)
     and to_old.taken_from is some(first)
     and first == last + 1
+}
+
+// The two links that POST /renumberings saves are such a pair.
+pub proof fn posted_links_are_a_pair(old_code: Str, new_code: Str, effective_on: Day) {
+  claim if equivalence.renumbering(old_code, new_code, effective_on) returns links {
+    links.size == 2
+      and links[0].course == old_code
+      and links[0].counts_as == new_code
+      and is_pair(links[0], links[1])
+  }
 }
 
 pub spec fn goes_to_new(link: Equivalence, links: [Equivalence]) -> Bool {

@@ -1,5 +1,3 @@
-import ./days { Day }
-
 fn pair(old_code: Str, new_code: Str, effective_on: Day = 100) -> List<Equivalence> {
   equivalence.renumbering(old_code, new_code, effective_on)
 }
