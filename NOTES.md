@@ -1,10 +1,5 @@
 # Notes
 
-## Open questions about the spec
-- **Should a merge that's split back into the same codes keep its parts apart?** If P and Q become S, and S then becomes P and Q, a chain goes forward from P to Q, so they count as each other and earn once. Here the rule on chains holds, and rule 20 is read as merging alone or splitting alone. To undo a merge, the registrar deletes its equivalences.
-- **Should a plain equivalence from a part to its whole let it count as the other parts?** Here it does, since that chain only follows the merge back. The alternative is to give such an equivalence the merge's direction.
-- **Does a chain that turns round in a merge or a split still lead back?** Here it does, for what leads one way and for the total, since those rules were to stay. So if P counts as Q and the two are merged, P no longer leads to Q one way, and they earn once.
-
 ## Rules that must always hold
 1. I'm never audited under a catalog that I lost through an unapproved break, and approved leave never costs me one.
 2. The last day that I'm shown for a catalog is right: I can use it on each day until then, and not on the next.
