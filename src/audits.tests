@@ -7,6 +7,7 @@ import ./catalogs
 import ./terms
 import ./rules/requirement { Amount }
 import ./plans
+import ./programs { electives, listing, only }
 
 with scenarios, Keys, KeyChecks = test_keys()
 
@@ -85,7 +86,7 @@ test "a break without leave loses the catalogs before it, and no exception bring
     report = audit(ann)
     expect summary(report) == "2025 done, 2026 open"
     expect report.json_at("unavailable")
-      == `[{"catalog":2023,"reason":"break_in_enrollment","usable_until":"2025-01-09","missed_term":"2025SP"}]`
+      == `[{"catalog":2023,"reason":"break_in_enrollment","usable_until":"2025-01-11","missed_term":"2025SP"}]`
   })
 }
 
@@ -148,12 +149,6 @@ test "an audit follows a chain of numbers, and counts a retake once at its own c
     expect registrar().delete("/students/{ann.id}/completions/2023FA/CS101").status() == 204
     expect summary(audit(ann)) == "2023 done, 2025 done, 2026 done"
   })
-}
-
-pub fn listing(code: Str, need: Amount, listed: [Str], years: Int? = none) -> Text {
-  var body = json.object().put("code", code).put("title", code).put("need", need)
-  if years is some(limit) { body = body.put("max_age_years", limit) }
-  body.put("courses", listed.map(course => Text(course))).finish()
 }
 
 const quant: Text = listing("quant", :courses(1), ["CS100", "MATH100"])
@@ -304,9 +299,6 @@ test "a course that stands for two others doesn't make those two count as one" {
   })
 }
 
-// A requirement that's named for a course, and needs just that course.
-pub fn only(course: Str) -> Text { listing(course.lower_ascii(), :courses(1), [course]) }
-
 fn unused(report: Reply) -> Text {
   path = "available.0.audit.unused"
   List.filled_by(report.int_at("{path}.size"), at => report.text_at("{path}.{at}.course")).join(",")
@@ -403,7 +395,7 @@ test "a chain back of any dates, through courses that weren't taken, makes it tw
 
 test "a required course that's taken again after it's renumbered still counts once" {
   with_server(() => {
-    free = programs.free.replace("4", "3")
+    free = electives(3)
     (ann, _) = set_up_levels([only("INTRO"), only("ADV2"), free], passed: ["INTRO", "ADV"])
     expect equivalences.renumber("ADV", "ADV2", "2025-08-01").status() == 201
     enrollment.add_academic_year(2025)
@@ -665,7 +657,7 @@ fn outcome_of(passed: Str) -> Text {
   words.join(", ")
 }
 
-const six_free: Text = programs.free.replace("4", "6")
+const six_free: Text = electives(6)
 
 test "what counts as a renumbered course counts under both of its numbers, in every term" {
   with_server(() => {
@@ -815,7 +807,7 @@ data Model {
 }
 
 const term_codes: List<Str> = ["2024FA", "2025SP", "2025FA", "2026SP"]
-const term_starts: List<Str> = ["2024-08-25", "2025-01-10", "2025-08-25", "2026-01-10"]
+const term_starts: List<Str> = ["2024-08-25", "2025-01-12", "2025-08-25", "2026-01-12"]
 
 fn Model.credits_in(self, course: Int, term: Int) -> Int? {
   for earlier in reverse 0..=term {
@@ -935,10 +927,7 @@ test "each audit agrees with a plain model of the records, after any changes" (s
     for year in 2024..=2025 {
       catalogs.add(year)
       enrollment.add_academic_year(year)
-      requirements: List<Text> = [
-        listing("c0", :courses(99), ["C0"]),
-        programs.free.replace("4", "999"),
-      ]
+      requirements: List<Text> = [listing("c0", :courses(99), ["C0"]), electives(999)]
       expect programs.put(year, requirements.map(each => each[..])).status() == 204
     }
 

@@ -35,9 +35,9 @@ test "the database itself keeps each completed course's credits" {
     expect not is_committed("update completion set term = '2024FA'")
     expect not is_committed("delete from credit_change where course = 'NEW'")
     expect not is_committed(
-      "update credit_change set effective_on = '2025-01-11' where course = 'NEW'"
+      "update credit_change set effective_on = '2025-01-13' where course = 'NEW'"
     )
-    expect is_committed("update credit_change set effective_on = '2025-01-10' where course = 'NEW'")
+    expect is_committed("update credit_change set effective_on = '2025-01-12' where course = 'NEW'")
     expect completions.credits_of(id, 0) == "4.00"
   })
 }

@@ -12,7 +12,7 @@ pub fn put(id: Int, term: Str, status: Str = "enrolled") -> Reply {
 // Adds the fall of `year`, such as 2024FA, and the spring after it.
 pub fn add_academic_year(year: Int) {
   expect terms.put("{year}FA", "{year}-08-25", "{year}-12-15").status() == 204
-  expect terms.put("{year + 1}SP", "{year + 1}-01-10", "{year + 1}-05-15").status() == 204
+  expect terms.put("{year + 1}SP", "{year + 1}-01-12", "{year + 1}-05-15").status() == 204
 }
 
 test "the registrar records enrollment and leave, and a student can only read them" {

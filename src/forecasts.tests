@@ -1,9 +1,10 @@
 import keys { KeyChecks }
 import random
 import server/scenarios { Reply }
-import ./audits { listing, only, set_up_earner, total_of }
+import ./audits { set_up_earner, total_of }
 import ./catalogs
 import ./main { Person, registrar, test_keys, with_server }
+import ./programs { electives, listing, only }
 import ./students
 import ./terms
 
@@ -207,7 +208,7 @@ test "a planned course has its term's credits and equivalences, and a retake cou
     expect report.text_at("catalogs.0.audit.requirements.1.courses.0.course") == "B2"
     expect report.text_at("catalogs.0.audit.requirements.1.courses.0.counts_as") == "B"
 
-    expect programs.put(2026, [programs.free.replace("4", "8")], "BA-ANY").status() == 204
+    expect programs.put(2026, [electives(8)], "BA-ANY").status() == 204
     other = ask(ann, program: "BA-ANY")
     expect other.text_at("program") == "BA-ANY"
     expect other.json_at("catalogs.1.audit.requirements.0.remaining") == `{"credits":1.00}`
@@ -319,7 +320,7 @@ fn draw_university(edit rng: random.Rng) -> Person {
     expect catalogs.put(year, "{year}-01-01", "{year}-12-31", limit).status() == 204
     listed = [drawn_courses[rng.below(4)]] + draw_courses(edit rng, one_in: 4)
     core = listing("core", :courses(1), listed, years: 1 + rng.below(2))
-    free = programs.free.replace("4", "{1 + rng.below(6)}")
+    free = electives(1 + rng.below(6))
     if year == 2021 or rng.below(5) > 0 { expect programs.put(year, [core, free]).status() == 204 }
   }
 

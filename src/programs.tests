@@ -3,6 +3,7 @@ import server/scenarios { Reply }
 import ./catalogs
 import ./courses
 import ./main { registrar, test_keys, with_server }
+import ./rules/requirement { Amount }
 
 with scenarios, Keys, KeyChecks = test_keys()
 
@@ -12,7 +13,22 @@ pub fn put(year: Int, requirements: [Str], program: Str = "BS-CS") -> Reply {
 }
 
 pub const intro: Str = `{"code":"intro","title":"Intro","need":{"courses":1},"courses":["CS101"]}`
-pub const free: Str = `{"code":"free","title":"Electives","need":{"credits":4}}`
+pub const free: Text = electives(4)
+
+// The requirement "free", which needs that many credits of any course.
+pub fn electives(credits: Int) -> Text {
+  need = json.object().put("credits", credits)
+  json.object().put("code", "free").put("title", "Electives").object("need", need).finish()
+}
+
+pub fn listing(code: Str, need: Amount, listed: [Str], years: Int? = none) -> Text {
+  var body = json.object().put("code", code).put("title", code).put("need", need)
+  if years is some(limit) { body = body.put("max_age_years", limit) }
+  body.put("courses", listed.map(course => Text(course))).finish()
+}
+
+// A requirement that's named for a course, and needs just that course.
+pub fn only(course: Str) -> Text { listing(course.lower_ascii(), :courses(1), [course]) }
 
 test "a program is replaced whole, and keeps requirements that take any course last" {
   with_server(() => {
@@ -44,7 +60,8 @@ test "a program that makes no sense is refused" {
     expect put(2024, [intro, intro]).status() == 400
     expect put(2024, [intro.replace(`["CS101"]`, "[]")]).status() == 400
     expect put(2024, [intro.replace(`["CS101"]`, "null")]).status() == 400
-    expect put(2024, [free.replace("4", "0")]).status() == 400
-    expect put(2024, [free.replace("4", `4,"courses":1`)]).status() == 400
+    expect put(2024, [electives(0)]).status() == 400
+    two_needs = `{"code":"free","title":"Electives","need":{"credits":4,"courses":1}}`
+    expect put(2024, [two_needs]).status() == 400
   })
 }
