@@ -8,6 +8,9 @@ import ./terms
 import ./rules/requirement { Amount }
 import ./plans
 import ./programs { electives, listing, only }
+import ./courses
+import ./equivalences
+import ./exceptions
 
 with scenarios, Keys, KeyChecks = test_keys()
 

@@ -7,6 +7,9 @@ import ./main { Person, registrar, test_keys, with_server }
 import ./programs { electives, listing, only }
 import ./students
 import ./terms
+import ./courses
+import ./equivalences
+import ./exceptions
 
 with scenarios, Keys, KeyChecks = test_keys()
 

@@ -5,60 +5,33 @@ import ./credit { Credits }
 import ./days { Day }
 import ./degree { Audit }
 import ./earned
-import ./equivalence { Equivalence }
-import ./graduation { Available, Records }
-import ./history { History }
-import ./placement { Transcript }
-import ./requirement { Exception, Requirement }
-import ./rights { Catalog, Term }
+import ./graduation { Available }
+import ./records { Records }
+import ./rights { Catalog }
 
-// The records as they'll be once a plan is carried out.
-pub data Future {
-  terms: List<Term>,
-  catalogs: List<Catalog>,
-  requirements: List<Requirement>,  // One program's, in all catalogs.
-  history: History,
-  exceptions: List<Exception>,
-  repeatable: Set<Text>,
-  links: List<Equivalence>,
+pub fn credits_earned(records: Records, day: Day) -> Credits {
+  claim earned.is_total(
+    result,
+    records.history.completions_on(day, records.links),
+    records.repeatable,
+    records.links,
+  )
+
+  completions = records.history.completions_on(day, records.links)
+  earned.credits_earned(completions, records.repeatable, records.links)
 }
 
-pub fn Future.credits_earned(self, day: Day) -> Credits {
-  claim earned.is_total(result, @history.completions_on(day, @links), @repeatable, @links)
-
-  earned.credits_earned(@history.completions_on(day, @links), @repeatable, @links)
-}
-
-// What a real audit on that day would go by, as far as this catalog is concerned.
-fn Future.records_on(self, catalog: Catalog, day: Day) -> Records {
-  claim result.terms == @terms and result.links == @links
-  claim @history.gives(result.student.completions, @links, day)
-  claim result.student.exceptions == @exceptions
-    and identical(result.student.repeatable, @repeatable)
-  claim identical(result.requirements, @requirements.filter(each => each.catalog == catalog.year))
-
-  Records {
-    terms: @terms,
-    catalogs: [catalog],
-    requirements: @requirements.filter(requirement => requirement.catalog == catalog.year),
-    student: Transcript {
-      completions: @history.completions_on(day, @links),
-      exceptions: @exceptions,
-      repeatable: @repeatable,
-    },
-    links: @links,
-  }
-}
-
-// Returns none if the catalog isn't available on that day.
-fn Future.option_on(self, catalog: Catalog, day: Day) -> Available? {
-  claim if @records_on(catalog, day) returns records {
-    if graduation.if_available(catalog, records, day) returns real { identical(result, real) }
+// What a real audit on that day has for the catalog, or none if it isn't available.
+fn option_on(records: Records, catalog: Catalog, day: Day) -> Available? {
+  claim if records.transcript_on(day) returns student {
+    if graduation.if_available(catalog, records, student, day) returns real {
+      identical(result, real)
+    }
   }
 
-  // This only saves gathering the records, which takes time.
-  if not rights.is_usable(catalog, @terms, day) { return none }
-  graduation.if_available(catalog, @records_on(catalog, day), day)
+  // This only saves making the transcript, which takes time.
+  if not rights.is_usable(catalog, records.terms, day) { return none }
+  graduation.if_available(catalog, records, records.transcript_on(day), day)
 }
 
 pub type Reason = break_in_enrollment | time_limit | program_not_offered | requirements_remain
@@ -87,19 +60,19 @@ spec fn may_precede(one: Outlook, other: Outlook) -> Bool {
   one.graduates_on is some(day) and (if other.graduates_on is some(later) { day < later })
 }
 
-pub fn Future.outlooks(self, days: [Day]) -> List<Outlook> {
+pub fn outlooks(records: Records, days: [Day]) -> List<Outlook> {
   require days.size > 0 and days.is_sorted()
 
   // It has just the catalogs that are earned by the last day.
   claim every each in result {
-    any catalog in @catalogs {
-      rights.has_earned(catalog, @terms, days[days.size - 1])
-        and identical(each, @outlook(catalog, days))
+    any catalog in records.catalogs {
+      rights.has_earned(catalog, records.terms, days[days.size - 1])
+        and identical(each, outlook(records, catalog, days))
     }
   }
 
-  claim every catalog in @catalogs {
-    if rights.has_earned(catalog, @terms, days[days.size - 1]) {
+  claim every catalog in records.catalogs {
+    if rights.has_earned(catalog, records.terms, days[days.size - 1]) {
       any each in result { each.catalog == catalog.year }
     }
   }
@@ -107,13 +80,15 @@ pub fn Future.outlooks(self, days: [Day]) -> List<Outlook> {
   claim every at in 1..result.size { may_precede(result[at - 1], result[at]) }
 
   last_day = days[days.size - 1]
-  held = @catalogs.filter(catalog => rights.right_to(catalog, @terms, last_day) is not none)
-  var found = held.map(catalog => @outlook(catalog, days))
+  held = records.catalogs.filter(
+    catalog => rights.right_to(catalog, records.terms, last_day) is not none
+  )
+  var found = held.map(catalog => outlook(records, catalog, days))
   found.sort_by(each => (each.graduates_on is none, each.graduates_on else last_day, each.catalog))
   found
 }
 
-fn Future.outlook(self, catalog: Catalog, days: [Day]) -> Outlook {
+fn outlook(records: Records, catalog: Catalog, days: [Day]) -> Outlook {
   require days.size > 0 and days.is_sorted()
   claim result.catalog == catalog.year
 
@@ -121,7 +96,7 @@ fn Future.outlook(self, catalog: Catalog, days: [Day]) -> Outlook {
   claim if result.graduates_on is some(day) {
     result.audited_on == some(day)
       and result.reason is none
-      and @option_on(catalog, day) is some(option)
+      and option_on(records, catalog, day) is some(option)
       and option.audit.is_complete
       and result.usable_until == some(option.usable_until)
       and result.missed_term == option.missed_term
@@ -129,19 +104,21 @@ fn Future.outlook(self, catalog: Catalog, days: [Day]) -> Outlook {
 
   claim every day in days {
     is_earlier = if result.graduates_on is some(first) { day < first }
-    if is_earlier and @option_on(catalog, day) is some(option) { not option.audit.is_complete }
+    if is_earlier and option_on(records, catalog, day) is some(option) {
+      not option.audit.is_complete
+    }
   }
 
   // The audit is that of its day. If they don't graduate, that's the last on which there's one.
   claim match result.audited_on {
     none => result.audit is none
     some(day) => days.has(day)
-      and @option_on(catalog, day) is some(option)
+      and option_on(records, catalog, day) is some(option)
       and identical(result.audit, some(option.audit))
   }
 
   claim every day in days {
-    if result.graduates_on is none and @option_on(catalog, day) is not none {
+    if result.graduates_on is none and option_on(records, catalog, day) is not none {
       result.audited_on is some(last) and day <= last
     }
   }
@@ -149,21 +126,21 @@ fn Future.outlook(self, catalog: Catalog, days: [Day]) -> Outlook {
   claim result.is_best_match == every day in days {
     if result.audited_on is some(last)
         and day <= last
-        and @option_on(catalog, day) is some(option) {
+        and option_on(records, catalog, day) is some(option) {
       option.audit.is_best_match
     }
   }
 
   // If they don't graduate, the rest is as an audit has it on the last day.
   spec last = days[days.size - 1]
-  claim if result.graduates_on is none and @option_on(catalog, last) is some(option) {
+  claim if result.graduates_on is none and option_on(records, catalog, last) is some(option) {
     result.reason == some(Reason.requirements_remain)
       and result.usable_until == some(option.usable_until)
       and result.missed_term == option.missed_term
   }
 
   claim if result.graduates_on is none
-      and graduation.if_unavailable(catalog, @records_on(catalog, last), last) is some(lost) {
+      and graduation.if_unavailable(catalog, records, last) is some(lost) {
     result.reason is some(reason)
       and reason.name == lost.reason.name
       and result.usable_until == lost.usable_until
@@ -173,7 +150,7 @@ fn Future.outlook(self, catalog: Catalog, days: [Day]) -> Outlook {
   // Nobody is told that they'll graduate under a catalog that they'll have lost, or with anything
   // remaining.
   claim if result.graduates_on is some(day) {
-    rights.may_use(catalog, @terms, day)
+    rights.may_use(catalog, records.terms, day)
       and result.audit is some(audit)
       and every line in audit.requirements { line.remaining.units() == 0 }
   }
@@ -183,19 +160,19 @@ fn Future.outlook(self, catalog: Catalog, days: [Day]) -> Outlook {
   // A catalog that's lost can be earned again, so no day is passed over.
   for at, day in days {
     invariant every earlier in days[..at] {
-      if @option_on(catalog, earlier) is some(option) {
+      if option_on(records, catalog, earlier) is some(option) {
         not option.audit.is_complete and found.audited_on is some(latest) and earlier <= latest
       }
     }
 
     invariant found.is_best_match == every earlier in days[..at] {
-      if @option_on(catalog, earlier) is some(option) { option.audit.is_best_match }
+      if option_on(records, catalog, earlier) is some(option) { option.audit.is_best_match }
     }
 
     invariant match found.audited_on {
       none => found.audit is none
       some(latest) => days[..at].has(latest)
-        and @option_on(catalog, latest) is some(option)
+        and option_on(records, catalog, latest) is some(option)
         and identical(found.audit, some(option.audit))
         and found.reason == some(Reason.requirements_remain)
         and found.usable_until == some(option.usable_until)
@@ -206,7 +183,7 @@ fn Future.outlook(self, catalog: Catalog, days: [Day]) -> Outlook {
       if other < day { days[..at].has(other) }
     }
 
-    option = @option_on(catalog, day) else continue
+    option = option_on(records, catalog, day) else continue
     is_complete = option.audit.is_complete
     found = Outlook {
       catalog: catalog.year,
@@ -223,7 +200,7 @@ fn Future.outlook(self, catalog: Catalog, days: [Day]) -> Outlook {
   }
 
   last_day = days[days.size - 1]
-  if graduation.if_unavailable(catalog, @records_on(catalog, last_day), last_day) is some(lost) {
+  if graduation.if_unavailable(catalog, records, last_day) is some(lost) {
     found.reason = reason_for(lost.reason)
     found.usable_until = lost.usable_until
     found.missed_term = lost.missed_term

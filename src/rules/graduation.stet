@@ -2,20 +2,10 @@
 import json { Json }
 import ./days { Day }
 import ./degree { Audit }
-import ./equivalence { Equivalence }
 import ./placement { Transcript }
+import ./records { Records }
 import ./required
-import ./requirement { Requirement }
-import ./rights { Catalog, Term }
-
-pub data Records {
-  terms: List<Term>,
-  catalogs: List<Catalog>,
-  requirements: List<Requirement>,  // One program's, in all catalogs.
-  student: Transcript,
-  // Every one that a chain from the student's courses could pass through.
-  links: List<Equivalence>,
-}
+import ./rights { Catalog }
 
 pub data Available is Json {
   catalog: Int,
@@ -40,7 +30,13 @@ pub data Options { available: List<Available>, unavailable: List<Unavailable> }
 // For claims. The student may use the catalog on each day until the one shown, and not on the next,
 // and the audit has that catalog's requirements, all of them and no others. It goes by what
 // each course counts as under those.
-spec fn is_under(option: Available, catalog: Catalog, records: Records, on: Day) -> Bool {
+spec fn is_under(
+  option: Available,
+  catalog: Catalog,
+  records: Records,
+  student: Transcript,
+  on: Day,
+) -> Bool {
   opaque
 
   own = records.requirements.filter(requirement => requirement.catalog == catalog.year)
@@ -56,7 +52,7 @@ spec fn is_under(option: Available, catalog: Catalog, records: Records, on: Day)
     and option.time_limit == catalog.usable_until
     and rights.right_ends(catalog, records.terms, on, option.usable_until, option.missed_term)
     and any seen: Transcript {
-      required.is_view_of(seen, own, records.student, records.links)
+      required.is_view_of(seen, own, student, records.links)
         and degree.is_sound(option.audit, own, seen, on)
     }
 }
@@ -84,14 +80,13 @@ spec fn has_program(catalog: Catalog, records: Records) -> Bool {
   any requirement in records.requirements { requirement.catalog == catalog.year }
 }
 
-pub fn options(records: Records, on: Day) -> Options {
+// `student` is the records' transcript on that day. It's slow to make, so the caller makes it once.
+pub fn options(records: Records, student: Transcript, on: Day) -> Options {
   claim every option in result.available {
-    any catalog in records.catalogs { is_under(option, catalog, records, on) }
+    any catalog in records.catalogs { is_under(option, catalog, records, student, on) }
   }
 
-  claim every option in result.available {
-    degree.counts_only(option.audit, records.student.completions)
-  }
+  claim every option in result.available { degree.counts_only(option.audit, student.completions) }
 
   // No catalog that the student may use is left out, if it has their program.
   claim every catalog in records.catalogs {
@@ -113,19 +108,22 @@ pub fn options(records: Records, on: Day) -> Options {
   }
 
   Options {
-    available: records.catalogs.filter_map(catalog => if_available(catalog, records, on)),
+    available: records.catalogs.filter_map(catalog => if_available(catalog, records, student, on)),
     unavailable: records.catalogs.filter_map(catalog => if_unavailable(catalog, records, on)),
   }
 }
 
-pub fn if_available(catalog: Catalog, records: Records, on: Day) -> Available? {
+pub fn if_available(
+  catalog: Catalog,
+  records: Records,
+  student: Transcript,
+  on: Day,
+) -> Available? {
   claim if result is some(option) {
-    option.catalog == catalog.year and is_under(option, catalog, records, on)
+    option.catalog == catalog.year and is_under(option, catalog, records, student, on)
   }
 
-  claim if result is some(option) {
-    degree.counts_only(option.audit, records.student.completions)
-  }
+  claim if result is some(option) { degree.counts_only(option.audit, student.completions) }
 
   claim (result is not none)
     == (has_program(catalog, records) and rights.may_use(catalog, records.terms, on))
@@ -139,7 +137,7 @@ pub fn if_available(catalog: Catalog, records: Records, on: Day) -> Available? {
     usable_until: right.last_day,
     missed_term: right.missed_term,
     time_limit: catalog.usable_until,
-    audit: degree.audit(own, required.transcript_under(own, records.student, records.links), on),
+    audit: degree.audit(own, required.transcript_under(own, student, records.links), on),
   }
 }
 

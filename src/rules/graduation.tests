@@ -6,7 +6,8 @@ import ./earned
 import ./equivalence { Equivalence }
 import ./history { ChangeOf, History, Stored }
 import ./placement { transcript }
-import ./requirement { Exception, completed, needing }
+import ./requirement { Exception, Requirement, completed, needing }
+import ./rights { Term }
 import ./origin
 
 // Three catalogs of 100 days each, and a student who enrolled under each and then stopped.
@@ -29,22 +30,29 @@ fn three_years() -> Records {
       Requirement { ..needing("x", :courses(1), ["C"]), catalog: 2025 },
       Requirement { ..needing("y", :courses(1), ["B"]), catalog: 2025 },
     ],
-    student: transcript([completed(1, ["B"]), completed(2, ["C"])]),
+    history: History { rows: [], changes: [] },
+    exceptions: [],
+    repeatable: Set(),
     links: [],
   }
 }
 
+// That student's options, if they passed B and C.
+fn options_on(on: Day) -> Options {
+  options(three_years(), transcript([completed(1, ["B"]), completed(2, ["C"])]), on)
+}
+
 test "each open catalog gets an audit of its own, and its own last day" {
-  [first, second] = options(three_years(), 300).available else panic("two have the program")
+  [first, second] = options_on(300).available else panic("two have the program")
   expect not first.audit.is_complete and first.usable_until == 350 and first.missed_term is none
   expect second.audit.is_complete and second.usable_until == 399 and second.missed_term == "D"
 }
 
 test "a catalog that was earned and can't be used comes with the reason" {
-  reasons = options(three_years(), 351).unavailable.map(lost => (lost.catalog, lost.reason))
+  reasons = options_on(351).unavailable.map(lost => (lost.catalog, lost.reason))
   expect reasons == [(2024, :time_limit), (2026, :program_not_offered)]
 
-  after_the_break = options(three_years(), 400)
+  after_the_break = options_on(400)
   expect after_the_break.available.is_empty()
   expect after_the_break.unavailable[1].reason == :break_in_enrollment
 }
@@ -199,9 +207,16 @@ fn ModelRecord.as_saved(self) -> (History, List<Equivalence>) {
 fn ModelRecord.audits(self, programs: [List<ModelNeed>]) -> List<Audit> {
   (saved, links) = @as_saved()
   today = day("2027-03-01")
-  student = transcript(saved.completions_on(today, links))
-  var records = Records { terms: [], catalogs: [], requirements: [], student, links }
-  records.student.repeatable.extend(@repeatable.map(letter => Text(letter)))
+  var records = Records {
+    terms: [],
+    catalogs: [],
+    requirements: [],
+    history: saved,
+    exceptions: [],
+    repeatable: Set.of(@repeatable.map(letter => Text(letter))),
+    links,
+  }
+
   for catalog, needs in programs {
     starts_on = Day(catalog)
     records.terms.push(Term { code: "{catalog}", starts_on, is_required: true, status: :enrolled })
@@ -217,11 +232,11 @@ fn ModelRecord.audits(self, programs: [List<ModelNeed>]) -> List<Audit> {
     }
 
     for exception in degree.real_exceptions(needs) {
-      records.student.exceptions.push(Exception { ..exception, catalog })
+      records.exceptions.push(Exception { ..exception, catalog })
     }
   }
 
-  options(records, today).available.map(option => copy option.audit)
+  options(records, records.transcript_on(today), today).available.map(option => copy option.audit)
 }
 
 test "each catalog's audit agrees with the model, on any equivalences" (seed: u32) {
