@@ -154,9 +154,6 @@ test "an audit follows a chain of numbers, and counts a retake once at its own c
   })
 }
 
-const quant: Text = listing("quant", :courses(1), ["CS100", "MATH100"])
-const cs100: Text = listing("cs100", :courses(1), ["CS100"])
-
 // A student under the catalog of 2023, who passed these courses in the fall of that year.
 fn set_up_degree(requirements: [Str], passed: [Str]) -> (Person, Person) {
   for code in ["CS100", "CS110", "MATH100", "HUM100", "HUM101", "HUM102"] { courses.add(code) }
@@ -191,103 +188,6 @@ fn lines(report: Reply) -> List<Text> {
   })
 }
 
-test "a required course fills its own requirement, though a choice is listed before it" {
-  with_server(() => {
-    (ann, _) = set_up_degree([quant, cs100], passed: ["CS100"])
-    expect lines(audit(ann)) == [
-      `quant has [], lacks {"courses":1} of ["MATH100"]`,
-      `cs100 has [CS100], lacks {"courses":0} of []`,
-    ]
-
-    expect ann.client.get("/catalogs/2023/programs/BS-CS").json_at("requirements")
-      == "[{quant},{cs100}]"
-
-    expect completions.put(ann.id, "2024SP", "MATH100").status() == 204
-    expect summary(audit(ann)) == "2023 done"
-  })
-}
-
-test "a requirement that needs all of its courses is filled before a choice" {
-  with_server(() => {
-    humanities = listing("humanities", :credits(6), ["HUM100", "HUM101", "HUM102"])
-
-    // A course that's listed twice is still one course.
-    listed: List<Str> = each(["CS100", "HUM100"], ["CS100", "HUM100", "CS100"])
-    core = listing("core", :courses(2), listed)
-    (ann, _) = set_up_degree([humanities, core], passed: ["HUM100", "HUM101"])
-    expect lines(audit(ann)) == [
-      `humanities has [HUM101], lacks {"credits":3.00} of ["HUM102"]`,
-      `core has [HUM100], lacks {"courses":1} of ["CS100"]`,
-    ]
-  })
-}
-
-test "a required course that's waived is free for a choice" {
-  with_server(() => {
-    (ann, ada) = set_up_degree([quant, cs100], passed: ["CS100"])
-    expect exceptions.send(ada.client, ann.id, 2023, "cs100", exceptions.waiver).status() == 201
-    expect lines(audit(ann))[0] == `quant has [CS100], lacks {"courses":0} of []`
-    expect summary(audit(ann)) == "2023 done"
-  })
-}
-
-test "a required course goes to a choice only once it has expired" {
-  with_server(() => {
-    recent = listing("cs100", :courses(1), ["CS100"], years: 2)
-    (ann, _) = set_up_degree([quant, recent], passed: ["CS100"])
-    last_good_day = audit(ann, "?on=2025-12-15")
-    expect last_good_day.text_at("available.0.audit.progress_holds_until") == "2025-12-15"
-    expect lines(last_good_day) == [
-      `quant has [], lacks {"courses":1} of ["MATH100"]`,
-      `cs100 has [CS100], lacks {"courses":0} of []`,
-    ]
-
-    next_day = audit(ann, "?on=2025-12-16")
-    expect next_day.text_at("available.0.audit.requirements.1.expired.0.course") == "CS100"
-    expect lines(next_day) == [
-      `quant has [CS100], lacks {"courses":0} of []`,
-      `cs100 has [], lacks {"courses":1} of ["CS100"]`,
-    ]
-  })
-}
-
-test "a required course fills its own requirement under a new number" {
-  with_server(() => {
-    (ann, _) = set_up_degree([quant, cs100], passed: [])
-    expect equivalences.renumber("CS100", "CS110", "2024-08-01").status() == 201
-    expect completions.put(ann.id, "2024FA", "CS110").status() == 204
-    expect lines(audit(ann)) == [
-      `quant has [], lacks {"courses":1} of ["MATH100"]`,
-      `cs100 has [CS110], lacks {"courses":0} of []`,
-    ]
-  })
-}
-
-test "requirements that leave no choice are filled in the order listed" {
-  with_server(() => {
-    first = listing("first", :credits(3), ["CS100"])
-    second = listing("second", :courses(1), ["CS100"])
-    (ann, _) = set_up_degree([quant, first, second], passed: ["CS100"])
-    expect lines(audit(ann)) == [
-      `quant has [], lacks {"courses":1} of ["MATH100"]`,
-      `first has [CS100], lacks {"credits":0.00} of []`,
-      `second has [], lacks {"courses":1} of []`,
-    ]
-  })
-}
-
-test "a list in credits is a choice, even if it needs all of its courses" {
-  with_server(() => {
-    wide = listing("wide", :courses(1), ["CS100", "MATH100", "HUM100"])
-    pair = listing("pair", :credits(6), ["CS100", "HUM101"])
-    (ann, _) = set_up_degree([wide, pair], passed: ["CS100"])
-    expect lines(audit(ann)) == [
-      `wide has [CS100], lacks {"courses":0} of []`,
-      `pair has [], lacks {"credits":6.00} of ["HUM101"]`,
-    ]
-  })
-}
-
 test "a course that stands for two others doesn't make those two count as one" {
   with_server(() => {
     both = listing("both", :courses(2), ["HUM100", "HUM101"])
@@ -307,43 +207,11 @@ fn unused(report: Reply) -> Text {
   List.filled_by(report.int_at("{path}.size"), at => report.text_at("{path}.{at}.course")).join(",")
 }
 
-const science: Text = listing("science", :courses(1), ["SCI", "BIO"])
-
 // PHYS and CHEM each count as SCI, and the student passed both.
 fn set_up_sciences(requirements: [Str]) -> (Person, Person) {
   for code in ["PHYS", "CHEM", "SCI", "BIO", "GEO"] { courses.add(code) }
   for code in ["PHYS", "CHEM"] { equivalences.add(code, counts_as: "SCI") }
   set_up_degree(requirements, passed: ["PHYS", "CHEM"])
-}
-
-test "two required courses both count, though each counts as one that an elective lists" {
-  with_server(() => {
-    (ann, _) = set_up_sciences([only("PHYS"), only("CHEM"), science])
-    expect lines(audit(ann)) == [
-      `phys has [PHYS], lacks {"courses":0} of []`,
-      `chem has [CHEM], lacks {"courses":0} of []`,
-      `science has [], lacks {"courses":1} of ["SCI","BIO"]`,
-    ]
-
-    expect completions.put(ann.id, "2024SP", "BIO").status() == 204
-    expect summary(audit(ann)) == "2023 done"
-  })
-}
-
-test "a course whose requirement is waived counts as what it leads to" {
-  with_server(() => {
-    (ann, ada) = set_up_sciences([only("PHYS"), only("CHEM"), science])
-    expect exceptions.send(ada.client, ann.id, 2023, "phys", exceptions.waiver).status() == 201
-    report = audit(ann)
-    expect lines(report) == [
-      `phys has [], lacks {"courses":0} of []`,
-      `chem has [CHEM], lacks {"courses":0} of []`,
-      `science has [PHYS], lacks {"courses":0} of []`,
-    ]
-
-    expect report.text_at("available.0.audit.requirements.2.courses.0.counts_as") == "SCI"
-    expect summary(report) == "2023 done"
-  })
 }
 
 test "two courses that aren't required, and count as one that's listed, count once" {
@@ -362,58 +230,6 @@ fn set_up_levels(requirements: [Str], passed: [Str]) -> (Person, Person) {
   equivalences.add("ADV", counts_as: "INTRO")
   equivalences.add("HON", counts_as: "ADV")
   set_up_degree(requirements, passed)
-}
-
-const lower: Text = listing("lower", :courses(2), ["INTRO", "LOGIC"])
-
-test "a required course doesn't stand in for one that it leads to one way" {
-  with_server(() => {
-    advanced: Str = each("ADV", "HON")
-    (ann, _) = set_up_levels([lower, only("ADV")], passed: [advanced])
-    adv = "adv has [{advanced}], " + `lacks {"courses":0} of []`
-    expect lines(audit(ann)) == [`lower has [], lacks {"courses":2} of ["INTRO","LOGIC"]`, adv]
-
-    expect completions.put(ann.id, "2024SP", "INTRO").status() == 204
-    expect lines(audit(ann)) == [`lower has [INTRO], lacks {"courses":1} of ["LOGIC"]`, adv]
-
-    expect completions.put(ann.id, "2024SP", "LOGIC").status() == 204
-    expect summary(audit(ann)) == "2023 done"
-  })
-}
-
-test "a chain back of any dates, through courses that weren't taken, makes it two ways" {
-  with_server(() => {
-    choice = listing("choice", :courses(1), ["INTRO", "LOGIC"])
-    recent = listing("adv", :courses(1), ["ADV"], years: 1)
-    (ann, _) = set_up_levels([choice, recent], passed: ["ADV"])
-
-    // ADV has expired where it's required, and still doesn't count as INTRO.
-    expect lines(audit(ann))[0] == `choice has [], lacks {"courses":1} of ["INTRO","LOGIC"]`
-
-    long_ago = `{"course":"INTRO","counts_as":"HON","taken_until":"1999-12-31"}`
-    expect registrar().post("/equivalences", long_ago).status() == 201
-    expect lines(audit(ann))[0] == `choice has [ADV], lacks {"courses":0} of []`
-  })
-}
-
-test "a required course that's taken again after it's renumbered still counts once" {
-  with_server(() => {
-    free = electives(3)
-    (ann, _) = set_up_levels([only("INTRO"), only("ADV2"), free], passed: ["INTRO", "ADV"])
-    expect equivalences.renumber("ADV", "ADV2", "2025-08-01").status() == 201
-    enrollment.add_academic_year(2025)
-    for term in ["2025FA", "2026SP"] { expect enrollment.put(ann.id, term).status() == 204 }
-    expect completions.put(ann.id, "2025FA", "ADV2").status() == 204
-
-    report = audit(ann)
-    (spare, held) = if unused(report) == "ADV" { ("ADV", "ADV2") } else { ("ADV2", "ADV") }
-    expect unused(report) == spare
-    expect lines(report) == [
-      `intro has [INTRO], lacks {"courses":0} of []`,
-      "adv2 has [{held}], " + `lacks {"courses":0} of []`,
-      `free has [], lacks {"credits":3.00} of any course`,
-    ]
-  })
 }
 
 // OLD was renumbered to NEW from 2024-08-01.

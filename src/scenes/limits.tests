@@ -2,7 +2,6 @@
 import json
 import keys { KeyChecks }
 import server/scenarios
-import ../equivalences
 import ../exceptions
 import ../main { add_person, registrar, test_keys, with_server }
 import ../programs { electives, listing, only }
@@ -72,8 +71,7 @@ test "the parts of a merge earn once with an extra equivalence, or once it's spl
 
 test "a waiver can open another requirement" {
   with_server(() => {
-    university.set_up("PHYS CHEM SCI BIO")
-    for code in ["PHYS", "CHEM"] { equivalences.add(code, counts_as: "SCI") }
+    university.set_up_sciences()
     recent = listing("recent", :courses(2), ["PHYS", "CHEM"], years: 1)
     set_program([recent, listing("science", :courses(1), ["SCI", "BIO"]), electives(6)])
     (ann, ada) = student_who_passed("PHYS CHEM / BIO")

@@ -19,6 +19,19 @@ pub fn set_up(codes: Str) {
   }
 }
 
+// PHYS and CHEM each count as SCI.
+pub fn set_up_sciences() {
+  set_up("PHYS CHEM SCI BIO GEO")
+  for code in ["PHYS", "CHEM"] { equivalences.add(code, counts_as: "SCI") }
+}
+
+// HON counts as ADV, which counts as INTRO.
+pub fn set_up_levels() {
+  set_up("HON ADV ADV2 INTRO LOGIC")
+  equivalences.add("ADV", counts_as: "INTRO")
+  equivalences.add("HON", counts_as: "ADV")
+}
+
 // Adds a year's catalog, and the fall and the spring in which it's in force.
 pub fn add_year(year: Int) {
   catalogs.add(year)
