@@ -5,8 +5,6 @@ import ./main { Person, registrar, test_keys, with_server }
 import ./students
 import ./catalogs
 import ./terms
-import ./rules/requirement { Amount }
-import ./plans
 import ./programs { electives, listing, only }
 import ./courses
 import ./equivalences
@@ -188,40 +186,9 @@ fn lines(report: Reply) -> List<Text> {
   })
 }
 
-test "a course that stands for two others doesn't make those two count as one" {
-  with_server(() => {
-    both = listing("both", :courses(2), ["HUM100", "HUM101"])
-    (ann, _) = set_up_degree([both], passed: ["HUM100", "HUM101"])
-    for half in ["HUM100", "HUM101"] {
-      expect equivalences.renumber(half, "HUM102", "2024-08-01").status() == 201
-    }
-
-    expect summary(audit(ann)) == "2023 done"
-    expect completions.put(ann.id, "2024FA", "HUM102").status() == 204
-    expect lines(audit(ann)) == [`both has [HUM100,HUM101], lacks {"courses":0} of []`]
-  })
-}
-
 fn unused(report: Reply) -> Text {
   path = "available.0.audit.unused"
   List.filled_by(report.int_at("{path}.size"), at => report.text_at("{path}.{at}.course")).join(",")
-}
-
-// PHYS and CHEM each count as SCI, and the student passed both.
-fn set_up_sciences(requirements: [Str]) -> (Person, Person) {
-  for code in ["PHYS", "CHEM", "SCI", "BIO", "GEO"] { courses.add(code) }
-  for code in ["PHYS", "CHEM"] { equivalences.add(code, counts_as: "SCI") }
-  set_up_degree(requirements, passed: ["PHYS", "CHEM"])
-}
-
-test "two courses that aren't required, and count as one that's listed, count once" {
-  with_server(() => {
-    (ann, _) = set_up_sciences([listing("science", :courses(2), ["SCI", "BIO", "GEO"])])
-    report = audit(ann)
-    (spare, held) = if unused(report) == "PHYS" { ("PHYS", "CHEM") } else { ("CHEM", "PHYS") }
-    expect unused(report) == spare
-    expect lines(report) == ["science has [{held}], " + `lacks {"courses":1} of ["BIO","GEO"]`]
-  })
 }
 
 // HON counts as ADV, which counts as INTRO.
@@ -232,76 +199,7 @@ fn set_up_levels(requirements: [Str], passed: [Str]) -> (Person, Person) {
   set_up_degree(requirements, passed)
 }
 
-// OLD was renumbered to NEW from 2024-08-01.
-fn set_up_renumbered(requirements: [Str], passed: [Str]) -> (Person, Person) {
-  for code in ["OLD", "NEW", "LOGIC"] { courses.add(code) }
-  expect equivalences.renumber("OLD", "NEW", "2024-08-01").status() == 201
-  set_up_degree(requirements, passed)
-}
-
-fn substitute(adviser: Person, student: Person, requirement: Str, course: Str) {
-  details = "\"kind\":\"substitution\",\"course\":\"{course}\""
-  expect exceptions.send(adviser.client, student.id, 2023, requirement, details).status() == 201
-}
-
-fn extend(adviser: Person, student: Person, requirement: Str, course: Str, until: Str) {
-  details = "\"kind\":\"extension\",\"course\":\"{course}\",\"counts_until\":\"{until}\""
-  expect exceptions.send(adviser.client, student.id, 2023, requirement, details).status() == 201
-}
-
 const first_line: Str = "available.0.audit.requirements.0"
-
-test "an extension of a course's new number covers the old one, and the latest day holds" {
-  with_server(() => {
-    (ann, ada) = set_up_renumbered([listing("new", :courses(1), ["NEW"], years: 2)], ["OLD"])
-    extend(ada, ann, "new", "NEW", until: "2026-06-30")
-    last_good_day = audit(ann, "?on=2026-06-30")
-    expect lines(last_good_day) == [`new has [OLD], lacks {"courses":0} of []`]
-    expect last_good_day.text_at("{first_line}.courses.0.counts_until") == "2026-06-30"
-
-    next_day = audit(ann, "?on=2026-07-01")
-    expect lines(next_day) == [`new has [], lacks {"courses":1} of ["NEW"]`]
-    expect next_day.text_at("{first_line}.expired.0.course") == "OLD"
-
-    (asked, given) = each(("2026-01-31", "2026-06-30"), ("2026-12-31", "2026-12-31"))
-    extend(ada, ann, "new", "OLD", until: asked)
-    expect audit(ann).text_at("{first_line}.expired.0.counts_until") == given
-  })
-}
-
-test "a substitution of a course's old number covers the new one, if it's recent enough" {
-  with_server(() => {
-    (ann, ada) = set_up_renumbered([only("LOGIC")], passed: [])
-    substitute(ada, ann, "logic", "OLD")
-    expect completions.put(ann.id, "2024FA", "NEW").status() == 204
-    expect lines(audit(ann)) == [`logic has [NEW], lacks {"courses":0} of []`]
-    expect audit(ann).json_at("{first_line}.courses.0.is_substitute") == "true"
-
-    expect programs.put(2023, [listing("logic", :courses(1), ["LOGIC"], years: 1)]).status() == 204
-    expect lines(audit(ann)) == [`logic has [], lacks {"courses":1} of ["LOGIC"]`]
-    expect audit(ann).text_at("{first_line}.expired.0.course") == "NEW"
-  })
-}
-
-test "a substitution doesn't cover a course that the named one counts as" {
-  with_server(() => {
-    (ann, ada) = set_up_levels([only("LOGIC")], passed: ["INTRO"])
-    substitute(ada, ann, "logic", "ADV")
-    expect lines(audit(ann)) == [`logic has [], lacks {"courses":1} of ["LOGIC"]`]
-    expect unused(audit(ann)) == "INTRO"
-  })
-}
-
-test "a substitution places a required course elsewhere only if it names that course" {
-  with_server(() => {
-    (ann, ada) = set_up_sciences([only("GEO"), only("PHYS"), only("CHEM")])
-    substitute(ada, ann, "geo", "SCI")
-    expect lines(audit(ann))[0] == `geo has [], lacks {"courses":1} of ["GEO"]`
-
-    substitute(ada, ann, "geo", "PHYS")
-    expect lines(audit(ann))[0] == `geo has [PHYS], lacks {"courses":0} of []`
-  })
-}
 
 // Ann was enrolled from 2025FA to 2026FA, under the catalog of 2025. She passed A in 2025FA, B in
 // 2026SP, when it had 4 credits, and C, D and Z in 2026FA.
@@ -422,194 +320,6 @@ test "two courses that an audit takes for one both earn, since a program may req
 
     expect programs.put(2023, [only("INTRO"), only("ADV")]).status() == 204
     expect summary(audit(ann)) == "2023 done" and total_of(ann) == "6.00"
-  })
-}
-
-// The terms from 2025FA to 2027SP, the catalog of 2025 and these courses. S has 6 credits.
-fn set_up_university(codes: Str) {
-  for year in 2025..=2026 {
-    next = year + 1
-    expect terms.put("{year}FA", "{year}-08-25", "{year}-12-15").status() == 204
-    expect terms.put("{next}SP", "{next}-01-12", "{next}-05-15").status() == 204
-  }
-
-  expect catalogs.put(2025, "2025-08-01", "2026-07-31", "2031-07-31").status() == 204
-  for code in codes.words() {
-    courses.add(code, if code == "S" { "6" } else { "3" })
-  }
-}
-
-fn set_program(requirements: [Str]) { expect programs.put(2025, requirements).status() == 204 }
-
-fn renumber(old_code: Str, new_code: Str, from: Str) {
-  expect equivalences.renumber(old_code, new_code, from).status() == 201
-}
-
-// A new student, who passed these in 2025FA, 2026SP and 2026FA. A "-" is a term with none.
-fn student_who_passed(passed: Str) -> Person {
-  (student, _) = students.add("ann")
-  codes = passed.words().list()
-  for at, term in ["2025FA", "2026SP", "2026FA"] {
-    expect enrollment.put(student.id, term).status() == 204
-    if codes[at] != "-" {
-      expect completions.put(student.id, term, codes[at]).status() == 204
-    }
-  }
-
-  student
-}
-
-// What such a student has earned, and what they lack.
-fn outcome_of(passed: Str) -> Text {
-  report = audit(student_who_passed(passed), "?on=2027-01-07")
-  path = "available.0.audit.requirements"
-  var words: List<Text> = ["earns {report.json_at("credits_earned")}"]
-  for at in 0..report.int_at("{path}.size") {
-    code = report.text_at("{path}.{at}.code")
-    match json.decode<Amount>(report.json_at("{path}.{at}.remaining")) {
-      :courses(count) => if count > 0 { words.push("{code} lacks {count}") }
-      :credits(credits) => if credits > 0 { words.push("{code} lacks {credits}") }
-    }
-  }
-
-  if summary(report) == "2025 done" { words.push("done") }
-  words.join(", ")
-}
-
-const six_free: Text = electives(6)
-
-test "what counts as a renumbered course counts under both of its numbers, in every term" {
-  with_server(() => {
-    set_up_university("H T P Q")
-    equivalences.add("H", counts_as: "P")
-    equivalences.add("T", counts_as: "Q")
-    renumber("P", "Q", from: "2026-08-01")
-
-    set_program([only("Q")])
-    for passed in ["- - H", "- H -", "- - P"] { expect outcome_of(passed) == "earns 3.00, done" }
-
-    planner = student_who_passed("- - -")
-    expect plans.put(planner, ["2027SP H"]).status() == 204
-    forecast = planner.client.get("/students/{planner.id}/forecast?on=2027-01-07")
-    expect forecast.text_at("catalogs.0.graduates_on") == "2027-05-15"
-
-    set_program([only("P")])
-    expect outcome_of("- T -") == "earns 3.00, done"
-  })
-}
-
-test "any other equivalence keeps its dates, as does one that's left from a renumbering" {
-  with_server(() => {
-    set_up_university("H P Q")
-    back = equivalences.renumber("P", "Q", "2026-08-01").int_at("ids.1")
-    dated = `{"course":"H","counts_as":"P","taken_until":"2026-07-31"}`
-    expect registrar().post("/equivalences", dated).status() == 201
-
-    set_program([only("Q")])
-    expect outcome_of("- H -") == "earns 3.00, done"
-    expect outcome_of("- - H") == "earns 3.00, q lacks 1"
-
-    expect registrar().delete("/equivalences/{back}").status() == 204
-    expect outcome_of("- P -") == "earns 3.00, done"
-    expect outcome_of("- - P") == "earns 3.00, q lacks 1"
-  })
-}
-
-test "a cross-listed course earns once after both of its numbers have changed" {
-  with_server(() => {
-    set_up_university("A B A2 B2")
-    for (one, other) in [("A", "B"), ("B", "A")] {
-      equivalences.add(one, counts_as: other)
-      renumber(one, "{one}2", from: "2025-08-01")
-    }
-
-    set_program([six_free])
-    expect outcome_of("A2 B2 -") == "earns 3.00, free lacks 3.00"
-    set_program([only("A2")])
-    expect outcome_of("- B2 -") == "earns 3.00, done"
-  })
-}
-
-test "both parts of a merge or a split count, though they changed on different days" {
-  with_server(() => {
-    set_up_university("P Q S X")
-    if each("merge", "split") == "merge" {
-      renumber("P", "S", from: "2026-01-01")
-      renumber("Q", "S", from: "2026-08-01")
-    } else {
-      renumber("S", "P", from: "2025-08-01")
-      renumber("S", "Q", from: "2026-01-01")
-    }
-
-    if each(false, true) {
-      equivalences.add("S", counts_as: "X")
-      equivalences.add("X", counts_as: "S")
-    }
-
-    set_program([only("P"), only("Q")])
-    for passed in ["P Q -", "P Q S"] { expect outcome_of(passed) == "earns 6.00, done" }
-    expect outcome_of("- Q -") == "earns 3.00, p lacks 1"
-  })
-}
-
-test "a chain turns between two merges only across an equivalence that leads one way" {
-  with_server(() => {
-    set_up_university("H P Q S R U Z")
-    renumber("P", "S", from: "2026-01-01")
-    renumber("Q", "S", from: "2026-08-01")
-    equivalences.add("H", counts_as: "P")
-    set_program([only("S")])
-    expect outcome_of("- - H") == "earns 3.00, done"
-
-    for part in ["R", "U"] { renumber(part, "Z", from: "2026-08-01") }
-    equivalences.add("P", counts_as: "R")
-    set_program([only("Z")])
-    expect outcome_of("- - S") == "earns 6.00, done"
-
-    equivalences.add("R", counts_as: "P")
-    expect outcome_of("- - S") == "earns 6.00, z lacks 1"
-  })
-}
-
-test "a renumbered course earns once, even if its new number was passed before its old one" {
-  with_server(() => {
-    set_up_university("P Q")
-    renumber("P", "Q", from: "2025-09-01")
-    set_program([six_free])
-    expect outcome_of("Q P -") == "earns 3.00, free lacks 3.00"
-  })
-}
-
-test "an exception that names a new number covers what counts as the old one, in any term" {
-  with_server(() => {
-    (ann, ada) = set_up_renumbered([listing("logic", :courses(1), ["LOGIC"], years: 1)], passed: [])
-    equivalences.add("HUM100", counts_as: "OLD")
-    expect completions.put(ann.id, "2024FA", "HUM100").status() == 204
-    substitute(ada, ann, "logic", "NEW")
-    extend(ada, ann, "logic", "NEW", until: "2027-03-01")
-    expect summary(audit(ann)) == "2023 done"
-  })
-}
-
-test "repeatable courses count each time, though they count as a listed one that isn't" {
-  with_server(() => {
-    set_up_university("BAND CHOIR ARTS DRAW")
-    for code in ["BAND", "CHOIR"] {
-      body = `{"title":"An ensemble","is_repeatable":true}`
-      expect registrar().put("/courses/{code}", body).status() == 204
-      equivalences.add(code, counts_as: "ARTS")
-    }
-
-    set_program([listing("arts", :courses(1), ["ARTS", "DRAW"]), six_free])
-    for passed in ["BAND BAND BAND", "BAND CHOIR BAND"] {
-      expect outcome_of(passed) == "earns 9.00, done"
-    }
-
-    expect outcome_of("BAND ARTS BAND") == "earns 9.00, free lacks 3.00"
-    expect unused(audit(student_who_passed("BAND ARTS BAND"), "?on=2027-01-07")) == "ARTS"
-
-    set_program([listing("arts", :credits(6), ["ARTS", "DRAW"])])
-    expect outcome_of("BAND BAND -") == "earns 6.00, done"
   })
 }
 

@@ -8,6 +8,7 @@ import ../exceptions
 import ../main { Person, registrar }
 import ../programs
 import ../students
+import ./replies { report_of }
 
 // Adds the terms from 2025FA to 2027SP, the catalog of 2025 and these courses. S has 6 credits,
 // and every other course 3.
@@ -61,6 +62,9 @@ pub fn student_who_passed(passed: Str) -> (Person, Person) {
 
   (student, adviser)
 }
+
+// What a new student who passed these has earned, and what they lack.
+pub fn outcome_of(passed: Str) -> Text { report_of(student_who_passed(passed).0).outcome() }
 
 pub fn enroll(student: Person, term: Str, status: Str = "enrolled") {
   expect enrollment.put(student.id, term, status).status() == 204
