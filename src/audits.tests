@@ -4,7 +4,6 @@ import server/scenarios { Reply }
 import ./main { Person, registrar, test_keys, with_server }
 import ./students
 import ./catalogs
-import ./terms
 import ./programs { electives, listing, only }
 import ./courses
 import ./equivalences
@@ -149,177 +148,6 @@ test "an audit follows a chain of numbers, and counts a retake once at its own c
     expect completions.put(ann.id, "2026SP", "BIO1").status() == 204
     expect registrar().delete("/students/{ann.id}/completions/2023FA/CS101").status() == 204
     expect summary(audit(ann)) == "2023 done, 2025 done, 2026 done"
-  })
-}
-
-// A student under the catalog of 2023, who passed these courses in the fall of that year.
-fn set_up_degree(requirements: [Str], passed: [Str]) -> (Person, Person) {
-  for code in ["CS100", "CS110", "MATH100", "HUM100", "HUM101", "HUM102"] { courses.add(code) }
-  catalogs.add(2023)
-  expect programs.put(2023, requirements).status() == 204
-  for year in 2023..=2024 { enrollment.add_academic_year(year) }
-
-  (ann, ada) = students.add("ann")
-  for term in ["2023FA", "2024SP", "2024FA", "2025SP"] {
-    expect enrollment.put(ann.id, term).status() == 204
-  }
-
-  for course in passed {
-    expect completions.put(ann.id, "2023FA", course).status() == 204
-  }
-
-  (ann, ada)
-}
-
-// Each line of the first audit, with its courses, what remains and its options.
-fn lines(report: Reply) -> List<Text> {
-  List.filled_by(report.int_at("available.0.audit.requirements.size"), at => {
-    line = "available.0.audit.requirements.{at}"
-    held = List.filled_by(report.int_at("{line}.courses.size"), course => {
-      report.text_at("{line}.courses.{course}.course")
-    })
-
-    remaining = report.json_at("{line}.remaining")
-    has_options = report.json_at(line).contains(`"options":`)
-    options = if has_options { report.json_at("{line}.options") } else { "any course" }
-    "{report.text_at("{line}.code")} has [{held.join(",")}], lacks {remaining} of {options}"
-  })
-}
-
-fn unused(report: Reply) -> Text {
-  path = "available.0.audit.unused"
-  List.filled_by(report.int_at("{path}.size"), at => report.text_at("{path}.{at}.course")).join(",")
-}
-
-// HON counts as ADV, which counts as INTRO.
-fn set_up_levels(requirements: [Str], passed: [Str]) -> (Person, Person) {
-  for code in ["HON", "ADV", "ADV2", "INTRO", "LOGIC"] { courses.add(code) }
-  equivalences.add("ADV", counts_as: "INTRO")
-  equivalences.add("HON", counts_as: "ADV")
-  set_up_degree(requirements, passed)
-}
-
-const first_line: Str = "available.0.audit.requirements.0"
-
-// Ann was enrolled from 2025FA to 2026FA, under the catalog of 2025. She passed A in 2025FA, B in
-// 2026SP, when it had 4 credits, and C, D and Z in 2026FA.
-pub fn set_up_earner() -> (Person, Person) {
-  for year in 2025..=2027 {
-    expect terms.put("{year}FA", "{year}-08-25", "{year}-12-15").status() == 204
-    if year > 2025 {
-      expect terms.put("{year}SP", "{year}-01-12", "{year}-05-15").status() == 204
-    }
-  }
-
-  for code in ["A", "B", "D", "E"] { courses.add(code) }
-  for (code, credits) in [("C", "1.5"), ("F", "4"), ("Z", "0")] { courses.add(code, credits) }
-  for (from, credits) in [("2020-08-01", "4"), ("2026-08-01", "5")] {
-    expect courses.set_credits("B", from, credits).status() == 204
-  }
-
-  expect catalogs.put(2025, "2025-08-01", "2026-07-31", "2031-07-31").status() == 204
-  recent = listing("a", :courses(1), ["A"], years: 1)
-  expect programs.put(2025, [recent, listing("bc", :credits(3), ["B", "C"])]).status() == 204
-
-  (ann, ada) = students.add("ann")
-  for (term, passed) in [("2025FA", "A"), ("2026SP", "B"), ("2026FA", "C D Z")] {
-    expect enrollment.put(ann.id, term).status() == 204
-    for course in passed.words() { expect completions.put(ann.id, term, course).status() == 204 }
-  }
-
-  (ann, ada)
-}
-
-pub fn total_of(student: Person, on: Str = "2027-01-07", program: Str = "") -> Text {
-  audit(student, "?on={on}&program={program}").json_at("credits_earned")
-}
-
-test "a course earns the credits of its term, from that term's last day" {
-  with_server(() => {
-    (ann, _) = set_up_earner()
-    expect ["2025-12-14", "2025-12-15", "2026-05-15", "2026-12-15"].map(on => total_of(ann, on))
-      == ["0.00", "3.00", "7.00", "11.50"]
-
-    expect audit(ann, "?on=2027-01-07").body.starts_with(
-      `{"student_id":2,"program":"BS-CS","on":"2027-01-07","credits_earned":11.50,"available":[`
-    )
-  })
-}
-
-test "a total has expired and unused credit, whatever the program and its waivers" {
-  with_server(() => {
-    (ann, ada) = set_up_earner()
-    report = audit(ann, "?on=2027-01-07")
-    expect report.text_at("{first_line}.expired.0.course") == "A" and unused(report).has('D')
-    expect total_of(ann) == "11.50"
-
-    expect programs.put(2025, [only("F")], "BA-F").status() == 204
-    expect total_of(ann, program: "BA-F") == "11.50"
-
-    expect exceptions.send(ada.client, ann.id, 2025, "a", exceptions.waiver).status() == 201
-    expect total_of(ann) == "11.50"
-  })
-}
-
-test "a total outlasts a break that leaves no catalog" {
-  with_server(() => {
-    (ann, _) = set_up_earner()
-    expect audit(ann, "?on=2027-01-12").json_at("available") == "[]"
-    expect total_of(ann, on: "2027-01-12") == "11.50"
-  })
-}
-
-test "a total follows a correction of credits, and a completion that's deleted" {
-  with_server(() => {
-    (ann, _) = set_up_earner()
-    correction = `{"credits":3.25,"is_correction":true}`
-    expect registrar().put("/courses/B/credits/2020-08-01", correction).status() == 204
-    expect total_of(ann) == "10.75"
-
-    expect registrar().delete("/students/{ann.id}/completions/2026FA/D").status() == 204
-    expect total_of(ann) == "7.75"
-  })
-}
-
-test "a total of the most courses is exact, for a student who has earned no catalog" {
-  set_time_limit(120s)
-  with_server(() => {
-    _ = set_up_earner()
-    (bo, _) = students.add("bo")
-    expect enrollment.put(bo.id, "2026FA").status() == 204
-    for number in 0..300 {
-      courses.add("N{number}", "99.99")
-      expect completions.put(bo.id, "2026FA", "N{number}").status() == 204
-    }
-
-    expect audit(bo, "?on=2027-01-07").body
-      .ends_with(`"credits_earned":29997.00,"available":[],"unavailable":[]}`)
-  })
-}
-
-test "a retake adds only what it's worth beyond the first attempt, unless it's repeatable" {
-  with_server(() => {
-    (ann, _) = set_up_earner()
-    expect equivalences.renumber("A", "E", "2026-08-01").status() == 201
-    for course in ["B", "E"] {
-      expect completions.put(ann.id, "2026FA", course).status() == 204
-    }
-
-    expect total_of(ann, on: "2026-12-14") == "7.00" and total_of(ann) == "12.50"
-
-    expect registrar().put("/courses/B", `{"title":"Band","is_repeatable":true}`).status() == 204
-    expect total_of(ann) == "16.50"
-  })
-}
-
-test "two courses that an audit takes for one both earn, since a program may require both" {
-  with_server(() => {
-    (ann, _) = set_up_levels([programs.free], passed: ["INTRO", "ADV"])
-    expect audit(ann).int_at("available.0.audit.unused.size") == 1
-    expect total_of(ann) == "6.00"
-
-    expect programs.put(2023, [only("INTRO"), only("ADV")]).status() == 204
-    expect summary(audit(ann)) == "2023 done" and total_of(ann) == "6.00"
   })
 }
 

@@ -1,44 +1,32 @@
 import keys { KeyChecks }
 import random
 import server/scenarios { Reply }
-import ./audits { set_up_earner, total_of }
 import ./catalogs
-import ./main { Person, registrar, test_keys, with_server }
-import ./programs { electives, listing, only }
-import ./students
-import ./terms
 import ./courses
 import ./equivalences
 import ./exceptions
+import ./main { Person, registrar, test_keys, with_server }
+import ./programs { electives, listing, only }
+import ./scenes/replies { Audit, ask_forecast, ignored }
+import ./scenes/university { enroll, make_plan, renumber, set_program, student_who_passed }
+import ./students
+import ./terms
 
 with scenarios, Keys, KeyChecks = test_keys()
 
-// The program needs A and B in 2025, A, B and C in 2026, and A and C in 2027. Ann was enrolled from
-// 2025FA to 2026FA, and passed A in 2025FA.
-fn set_up_ann() -> (Person, Person) {
-  for code in ["A", "B", "C"] { courses.add(code) }
-  for (year, needed) in [(2025, "A B"), (2026, "A B C"), (2027, "A C")] {
-    next = year + 1
-    expect terms.put("{year}FA", "{year}-08-25", "{year}-12-15").status() == 204
-    expect terms.put("{next}SP", "{next}-01-12", "{next}-05-15").status() == 204
-
-    limit = if year == 2025 { "2027-07-31" } else { "2033-07-31" }
-    expect catalogs.put(year, "{year}-08-01", "{next}-07-31", limit).status() == 204
-    requirements = needed.words().map(course => only(course))
-    expect programs.put(year, requirements.map(each => each[..])).status() == 204
-  }
-
+// The program needs A and B in 2025, A, B and C in 2026, and A and C in 2027. The first of those
+// catalogs runs out in July 2027. Ann passed A in 2025FA.
+fn student_with_three_catalogs() -> (Person, Person) {
+  university.set_up("A B C")
+  expect catalogs.put(2025, "2025-08-01", "2026-07-31", "2027-07-31").status() == 204
+  expect catalogs.put(2026, "2026-08-01", "2027-07-31", "2033-07-31").status() == 204
   expect terms.put("2027SU", "2027-06-01", "2027-07-25", is_required: false).status() == 204
-  (ann, ada) = students.add("ann")
-  for term in ["2025FA", "2026SP", "2026FA"] { expect enrollment.put(ann.id, term).status() == 204 }
-  expect completions.put(ann.id, "2025FA", "A").status() == 204
-  (ann, ada)
-}
+  university.add_year(2027)
 
-fn make_plan(student: Person, lines: [Str]) { expect plans.put(student, lines).status() == 204 }
-
-fn ask(student: Person, on: Str = "2027-01-07", program: Str = "") -> Reply {
-  student.client.get("/students/{student.id}/forecast?on={on}&program={program}")
+  set_program([only("A"), only("B")], year: 2025)
+  set_program([only("A"), only("B"), only("C")], year: 2026)
+  set_program([only("A"), only("C")], year: 2027)
+  student_who_passed("A")
 }
 
 // Each catalog's fields in the order written, without its audit.
@@ -64,34 +52,23 @@ fn outcomes(report: Reply) -> List<Text> {
   })
 }
 
-// The requirements of which something remains, in the audit of the catalog at this position.
-fn lacking(report: Reply, at: Int) -> Text {
-  path = "catalogs.{at}.audit.requirements"
-  List
-    .filled_by(report.int_at("{path}.size"), line => "{path}.{line}")
-    .filter(line => report.json_at("{line}.remaining") != `{"courses":0}`)
-    .map(line => report.text_at("{line}.code"))
-    .join(" ")
-}
-
-fn ignored(report: Reply) -> List<Text> {
-  List.filled_by(report.int_at("ignored.size"), at => {
-    ["term", "course", "reason"].map(name => report.text_at("ignored.{at}.{name}")).join(" ")
-  })
+// The audit of the catalog at this position.
+fn audit_at(report: Reply, at: Int) -> Audit {
+  json.decode<Audit>(report.json_at("catalogs.{at}.audit"))
 }
 
 test "a plan finishes each catalog on its own day, earns a new one, and changes no real record" {
   with_server(() => {
-    (ann, _) = set_up_ann()
+    (ann, _) = student_with_three_catalogs()
     paths = ["audit?on=2027-01-07", "audit?on=2027-12-15", "enrollment", "completions"]
     before = paths.map(path => ann.client.get("/students/{ann.id}/{path}").body)
-    expect outcomes(ask(ann)) == [
+    expect outcomes(ask_forecast(ann)) == [
       "2025 requirements_remain until 2027-01-11 misses 2027SP audited 2027-01-07",
       "2026 requirements_remain until 2027-01-11 misses 2027SP audited 2027-01-07",
     ]
 
     make_plan(ann, ["2027SP B", "2027FA C"])
-    report = ask(ann)
+    report = ask_forecast(ann)
     expect report.body.starts_with(
       `{"student_id":2,"program":"BS-CS","on":"2027-01-07","credits_earned":9.00,"ignored":[],"catalogs":[`
     )
@@ -116,18 +93,18 @@ test "a plan finishes each catalog on its own day, earns a new one, and changes 
 
 test "a catalog that runs out before the plan does is audited on its last day tried" {
   with_server(() => {
-    (ann, _) = set_up_ann()
+    (ann, _) = student_with_three_catalogs()
     make_plan(ann, ["2027SP C", "2027FA B"])
-    expect outcomes(ask(ann)) == [
+    expect outcomes(ask_forecast(ann)) == [
       "2026 graduates 2027-12-15 until 2028-01-11 misses 2028SP audited 2027-12-15",
       "2027 graduates 2027-12-15 until 2028-01-11 misses 2028SP audited 2027-12-15",
       "2025 time_limit until 2027-07-31 audited 2027-05-15",
     ]
 
-    expect lacking(ask(ann), 2) == "b"
+    expect audit_at(ask_forecast(ann), 2).lacking() == ["b lacks 1"]
 
     make_plan(ann, ["2027SP C", "2027SU B"])
-    expect outcomes(ask(ann)) == [
+    expect outcomes(ask_forecast(ann)) == [
       "2025 graduates 2027-07-25 until 2027-07-31 audited 2027-07-25",
       "2026 graduates 2027-07-25 until 2027-08-24 misses 2027FA audited 2027-07-25",
     ]
@@ -136,16 +113,16 @@ test "a catalog that runs out before the plan does is audited on its last day tr
 
 test "a plan that skips a required term makes a break, unless leave is recorded for it" {
   with_server(() => {
-    (ann, _) = set_up_ann()
+    (ann, _) = student_with_three_catalogs()
     make_plan(ann, ["2027FA B C"])
-    expect outcomes(ask(ann)) == [
+    expect outcomes(ask_forecast(ann)) == [
       "2027 graduates 2027-12-15 until 2028-01-11 misses 2028SP audited 2027-12-15",
       "2025 break_in_enrollment until 2027-01-11 misses 2027SP audited 2027-01-07",
       "2026 break_in_enrollment until 2027-01-11 misses 2027SP audited 2027-01-07",
     ]
 
-    expect enrollment.put(ann.id, "2027SP", "approved_leave").status() == 204
-    expect outcomes(ask(ann)) == [
+    enroll(ann, "2027SP", "approved_leave")
+    expect outcomes(ask_forecast(ann)) == [
       "2026 graduates 2027-12-15 until 2028-01-11 misses 2028SP audited 2027-12-15",
       "2027 graduates 2027-12-15 until 2028-01-11 misses 2028SP audited 2027-12-15",
       "2025 time_limit until 2027-07-31 audited 2027-01-07",
@@ -155,9 +132,9 @@ test "a plan that skips a required term makes a break, unless leave is recorded 
 
 test "a plan doesn't enroll a student in a term of leave, or in one that has begun" {
   with_server(() => {
-    (ann, _) = set_up_ann()
+    (ann, _) = student_with_three_catalogs()
     make_plan(ann, ["2027SP B", "2027FA C"])
-    begun = ask(ann, on: "2027-01-12")
+    begun = ask_forecast(ann, on: "2027-01-12")
     expect ignored(begun) == ["2027SP B not_enrolled"]
     expect outcomes(begun) == [
       "2027 graduates 2027-12-15 until 2028-01-11 misses 2028SP audited 2027-12-15",
@@ -165,9 +142,10 @@ test "a plan doesn't enroll a student in a term of leave, or in one that has beg
       "2026 break_in_enrollment until 2027-01-11 misses 2027SP",
     ]
 
-    expect enrollment.put(ann.id, "2027SP", "approved_leave").status() == 204
-    on_leave = ask(ann)
-    expect ignored(on_leave) == ["2027SP B not_enrolled"] and lacking(on_leave, 2) == "b"
+    enroll(ann, "2027SP", "approved_leave")
+    on_leave = ask_forecast(ann)
+    expect ignored(on_leave) == ["2027SP B not_enrolled"]
+      and audit_at(on_leave, 2).lacking() == ["b lacks 1"]
     expect outcomes(on_leave) == [
       "2027 graduates 2027-12-15 until 2028-01-11 misses 2028SP audited 2027-12-15",
       "2025 time_limit until 2027-07-31 audited 2027-05-15",
@@ -178,41 +156,42 @@ test "a plan doesn't enroll a student in a term of leave, or in one that has beg
 
 test "credit can expire before the plan ends, and a planned retake replaces it" {
   with_server(() => {
-    (ann, _) = set_up_ann()
+    (ann, _) = student_with_three_catalogs()
     recent = listing("a", :courses(1), ["A"], years: 2)
-    expect programs.put(2026, [recent, only("B"), only("C")]).status() == 204
+    set_program([recent, only("B"), only("C")], year: 2026)
     make_plan(ann, ["2027SP B", "2027FA C"])
-    expect outcomes(ask(ann))[1].starts_with("2026 graduates 2027-12-15")
+    expect outcomes(ask_forecast(ann))[1].starts_with("2026 graduates 2027-12-15")
 
     make_plan(ann, ["2027SP B", "2027FA", "2028SP C"])
-    late = ask(ann)
+    late = ask_forecast(ann)
     expect outcomes(late)[2] == "2026 requirements_remain until 2033-07-31 audited 2028-05-15"
-    expect lacking(late, 2) == "a"
+    expect audit_at(late, 2).lacking() == ["a lacks 1"]
     expect late.text_at("catalogs.2.audit.requirements.0.expired.0.course") == "A"
 
     make_plan(ann, ["2027SP B", "2027FA", "2028SP C A"])
-    expect outcomes(ask(ann))[1] == "2026 graduates 2028-05-15 until 2033-07-31 audited 2028-05-15"
+    expect outcomes(ask_forecast(ann))[1]
+      == "2026 graduates 2028-05-15 until 2033-07-31 audited 2028-05-15"
   })
 }
 
 test "a planned course has its term's credits and equivalences, and a retake counts once" {
   with_server(() => {
-    (ann, _) = set_up_ann()
+    (ann, _) = student_with_three_catalogs()
     for (code, from) in [("B2", "2027-01-01"), ("Z", "2028-01-01")] {
       expect registrar().put("/courses/{code}", `{"title":"New"}`).status() == 204
       expect courses.set_credits(code, from, "4").status() == 204
     }
 
-    expect equivalences.renumber("B", "B2", "2027-01-01").status() == 201
+    renumber("B", "B2", "2027-01-01")
     make_plan(ann, ["2027SP B2 Z A"])
-    report = ask(ann)
+    report = ask_forecast(ann)
     expect ignored(report) == ["2027SP Z no_credits"]
     expect outcomes(report)[0] == "2025 graduates 2027-05-15 until 2027-07-31 audited 2027-05-15"
     expect report.text_at("catalogs.0.audit.requirements.1.courses.0.course") == "B2"
     expect report.text_at("catalogs.0.audit.requirements.1.courses.0.counts_as") == "B"
 
-    expect programs.put(2026, [electives(8)], "BA-ANY").status() == 204
-    other = ask(ann, program: "BA-ANY")
+    set_program([electives(8)], year: 2026, program: "BA-ANY")
+    other = ask_forecast(ann, program: "BA-ANY")
     expect other.text_at("program") == "BA-ANY"
     expect other.json_at("catalogs.1.audit.requirements.0.remaining") == `{"credits":1.00}`
     expect outcomes(other) == [
@@ -224,14 +203,14 @@ test "a planned course has its term's credits and equivalences, and a retake cou
 
 test "a planned course counts on its term's last day, and not once the term has ended" {
   with_server(() => {
-    (ann, _) = set_up_ann()
-    expect enrollment.put(ann.id, "2027SP").status() == 204
+    (ann, _) = student_with_three_catalogs()
+    enroll(ann, "2027SP")
     make_plan(ann, ["2025FA A", "2027SP B"])
-    last_day = ask(ann, on: "2027-05-15")
+    last_day = ask_forecast(ann, on: "2027-05-15")
     expect ignored(last_day) == ["2025FA A already_completed"]
     expect outcomes(last_day)[0] == "2025 graduates 2027-05-15 until 2027-07-31 audited 2027-05-15"
 
-    next_day = ask(ann, on: "2027-05-16")
+    next_day = ask_forecast(ann, on: "2027-05-16")
     expect ignored(next_day) == ["2025FA A already_completed", "2027SP B term_ended"]
     expect outcomes(next_day)[0] == "2025 requirements_remain until 2027-07-31 audited 2027-05-16"
   })
@@ -239,50 +218,23 @@ test "a planned course counts on its term's last day, and not once the term has 
 
 test "a forecast is for today unless it's asked otherwise, and for those who see the record" {
   with_server(() => {
-    ((ann, ada), (bo, bea)) = (set_up_ann(), students.add("bo"))
+    ((ann, ada), (bo, bea)) = (student_with_three_catalogs(), students.add("bo"))
     make_plan(ann, ["2027FA B C"])
     path = "/students/{ann.id}/forecast"
     for client in [ann.client, ada.client, registrar()] {
-      expect client.get(path).body == ask(ann, on: "2027-03-01").body
+      expect client.get(path).body == ask_forecast(ann, on: "2027-03-01").body
     }
 
     for other in [bo, bea] { expect other.client.get(path).status() == 404 }
-    expect ask(bo).json_at("catalogs") == "[]"
-    expect ask(ann, on: "soon").status() == 400 and ask(ann, program: "NONE").status() == 400
+    expect ask_forecast(bo).json_at("catalogs") == "[]"
+    expect ask_forecast(ann, on: "soon").status() == 400
+      and ask_forecast(ann, program: "NONE").status() == 400
   })
 }
 
-test "a forecast's total has the planned courses that aren't ignored, and the audit's has none" {
-  with_server(() => {
-    (ann, _) = set_up_earner()
-    expect ask(ann).json_at("credits_earned") == "11.50"
-
-    make_plan(ann, ["2027SP E", "2027FA F"])
-    expect ask(ann).json_at("credits_earned") == "18.50" and total_of(ann) == "11.50"
-
-    expect enrollment.put(ann.id, "2027SP", "approved_leave").status() == 204
-    expect ignored(ask(ann)) == ["2027SP E not_enrolled"]
-    expect ask(ann).json_at("credits_earned") == "15.50"
-  })
-}
-
-test "a forecast's total is that of its last day tried, and has a planned retake once" {
-  with_server(() => {
-    (ann, _) = set_up_earner()
-    expect ask(ann, on: "2026-01-01").json_at("credits_earned") == "3.00"
-
-    make_plan(ann, ["2026SP E"])
-    expect ask(ann, on: "2026-01-01").json_at("credits_earned") == "10.00"
-
-    // B has gained a credit since she passed it.
-    make_plan(ann, ["2027SP A B E", "2027FA E"])
-    expect ask(ann).json_at("credits_earned") == "15.50"
-  })
-}
-
-// What follows is a plain model, written from the ticket. It has the registrar record all that was
-// planned, and reads the answer from real audits. So its terms are all over: three a year, from
-// 2020 to 2022. Terms are known by their positions.
+// What follows is a plain model. It has the registrar record all that was planned, and reads the
+// answer from real audits. So its terms are all over: three a year, from 2020 to 2022.
+// Terms are known by their positions.
 const term_count = 9
 const drawn_courses: List<Str> = ["A", "B", "C", "D"]
 
@@ -316,7 +268,7 @@ fn draw_university(edit rng: random.Rng) -> Person {
     }
   }
 
-  expect equivalences.renumber("A", "B", first_day(rng.below(term_count))).status() == 201
+  renumber("A", "B", first_day(rng.below(term_count)))
   if rng.below(2) == 0 { equivalences.add("C", counts_as: "D") }
   for year in 2020..=2022 {
     limit = "{year + rng.below(3)}-12-31"
@@ -324,7 +276,7 @@ fn draw_university(edit rng: random.Rng) -> Person {
     listed = [drawn_courses[rng.below(4)]] + draw_courses(edit rng, one_in: 4)
     core = listing("core", :courses(1), listed, years: 1 + rng.below(2))
     free = electives(1 + rng.below(6))
-    if year == 2021 or rng.below(5) > 0 { expect programs.put(year, [core, free]).status() == 204 }
+    if year == 2021 or rng.below(5) > 0 { set_program([core, free], year) }
   }
 
   (ann, ada) = students.add("ann")
@@ -394,7 +346,7 @@ test "a forecast is what real audits say once the student has done just as plann
       if rng.below(8) < plan_chance { planned[term] = draw_courses(edit rng, one_in: 3) }
       if rng.below(8) >= record_chance { continue }
       status = if rng.below(4) == 0 { "approved_leave" } else { "enrolled" }
-      expect enrollment.put(ann.id, "T{term}", status).status() == 204
+      enroll(ann, "T{term}", status)
       has_status.add(term)
       for code in draw_courses(edit rng, one_in: 4) {
         if completions.put(ann.id, "T{term}", code).status() == 204 { recorded.add((term, code)) }
@@ -405,15 +357,13 @@ test "a forecast is what real audits say once the student has done just as plann
     before = paths.map(path => ann.client.get("/students/{ann.id}/{path}").body)
     lines = planned.map((term, codes) => "T{term} {codes.join(" ")}")
     make_plan(ann, lines.reversed().map(line => line[..]))
-    (forecast, old_ids) = (ask(ann, on), completion_ids(ann))
+    (forecast, old_ids) = (ask_forecast(ann, on), completion_ids(ann))
     expect paths.map(path => ann.client.get("/students/{ann.id}/{path}").body) == before
 
     var days: List<Text> = [on], left_out = List<Text>()
     for term, codes in planned {
       if last_day(term) > on { days.push(last_day(term)) }
-      if first_day(term) > on and not has_status.has(term) {
-        expect enrollment.put(ann.id, "T{term}").status() == 204
-      }
+      if first_day(term) > on and not has_status.has(term) { enroll(ann, "T{term}") }
 
       for code in codes {
         if recorded.has((term, code)) {

@@ -3,9 +3,9 @@ import keys { KeyChecks }
 import server/scenarios
 import ../equivalences
 import ../main { registrar, test_keys, with_server }
-import ../plans
 import ../programs { electives, only }
-import ./university { outcome_of, renumber, set_program, student_who_passed }
+import ./replies { ask_forecast }
+import ./university { make_plan, outcome_of, renumber, set_program, student_who_passed }
 
 with scenarios, Keys, KeyChecks = test_keys()
 
@@ -20,9 +20,8 @@ test "what counts as a renumbered course counts under both of its numbers, in ev
     for passed in ["/ / H", "/ H", "/ / P"] { expect outcome_of(passed) == "earns 3.00, done" }
 
     (planner, _) = student_who_passed("")
-    expect plans.put(planner, ["2027SP H"]).status() == 204
-    forecast = planner.client.get("/students/{planner.id}/forecast?on=2027-01-07")
-    expect forecast.text_at("catalogs.0.graduates_on") == "2027-05-15"
+    make_plan(planner, ["2027SP H"])
+    expect ask_forecast(planner).text_at("catalogs.0.graduates_on") == "2027-05-15"
 
     set_program([only("P")])
     expect outcome_of("/ T") == "earns 3.00, done"

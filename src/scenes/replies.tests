@@ -1,5 +1,5 @@
-// An audit's reply, as a client reads it. These types are kept apart from the server's own, so that
-// a test fails if a field's name or format changes.
+// Audits and forecasts, as a client reads them. These types are kept apart from the server's own,
+// so that a test fails if a field's name or format changes.
 import json { Json, RawJson }
 import server/scenarios { Reply }
 import ../main { Person }
@@ -48,6 +48,10 @@ pub const today: Str = ""
 
 pub fn ask_audit(student: Person, on: Str = usual_day, program: Str = "") -> Reply {
   student.client.get("/students/{student.id}/audit?on={on}&program={program}")
+}
+
+pub fn ask_forecast(student: Person, on: Str = usual_day, program: Str = "") -> Reply {
+  student.client.get("/students/{student.id}/forecast?on={on}&program={program}")
 }
 
 pub fn report_of(student: Person, on: Str = usual_day, program: Str = "") -> Report {
@@ -104,3 +108,10 @@ pub fn Audit.lacking(self) -> List<Text> {
 pub fn Audit.unused_codes(self) -> Text { codes_of(@unused) }
 
 fn codes_of(courses: [Course]) -> Text { courses.map(each => copy each.course).join(",") }
+
+// Each planned course that a forecast left out, with its term and the reason.
+pub fn ignored(forecast: Reply) -> List<Text> {
+  List.filled_by(forecast.int_at("ignored.size"), at => {
+    ["term", "course", "reason"].map(name => forecast.text_at("ignored.{at}.{name}")).join(" ")
+  })
+}

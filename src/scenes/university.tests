@@ -6,6 +6,7 @@ import ../enrollment
 import ../equivalences
 import ../exceptions
 import ../main { Person, registrar }
+import ../plans
 import ../programs
 import ../students
 import ./replies { report_of }
@@ -84,3 +85,6 @@ pub fn approve(adviser: Person, student: Person, requirement: Str, details: Str,
 pub fn waive(adviser: Person, student: Person, requirement: Str, year: Int = 2025) {
   approve(adviser, student, requirement, exceptions.waiver, year)
 }
+
+// Each line is a term and then its courses, such as "2027SP B C".
+pub fn make_plan(student: Person, lines: [Str]) { expect plans.put(student, lines).status() == 204 }
