@@ -1,4 +1,6 @@
-// Chooses which requirement each completed course fills, in one catalog's program.
+// Chooses which requirement each completed course fills, in one catalog's program. Attempts at one
+// course form a group, of which at most one is placed. A group's members are its completions'
+// positions in the transcript.
 part proofs/placement
 
 import ./days { Day }
@@ -103,11 +105,11 @@ pub fn place(
   prove is_labeled(choices)
 
   best = choices.longest_lasting(on, steps)
-  courses = choices.groupings.ways[best.way]
-  var picks = choices.picks_of(courses, best.fills, best.on)
-  prove are_valid(picks, courses, choices, on)
+  groups = choices.groupings.ways[best.way]
+  var picks = choices.picks_of(groups, best.fills, best.on)
+  prove are_valid(picks, groups, choices, on)
 
-  choices.top_up(edit picks, courses, on)
+  choices.top_up(edit picks, groups, on)
   requirement_of = by_id(picks, choices.positions, transcript.completions)
 
   prove every turn, position in choices.positions {
@@ -116,7 +118,7 @@ pub fn place(
   }
 
   prove every turn, position in choices.positions {
-    if has_all_that_helps(turn, picks, courses, choices, on) {
+    if has_all_that_helps(turn, picks, groups, choices, on) {
       loses_no_course(requirements[position], requirement_of, requirements, transcript, on)
     }
   }
@@ -124,7 +126,11 @@ pub fn place(
   Placement { requirement_of, is_best: best.is_best }
 }
 
-fn by_id(picks: [Attempt?], positions: [Int], completions: Completions) -> Map<CompletionId, Int> {
+fn by_id(
+  picks: [Candidate?],
+  positions: [Int],
+  completions: Completions,
+) -> Map<CompletionId, Int> {
   proved require are_distinct(picks, positions.size, completions.size)
   proved require positions.all_distinct(position => position)
   claim is_map_of(result, picks, positions, completions)
@@ -137,24 +143,24 @@ fn by_id(picks: [Attempt?], positions: [Int], completions: Completions) -> Map<C
   }
 
   var requirement_of = Map<CompletionId, Int>()
-  for course, pick in picks {
-    invariant is_map_of(requirement_of, picks[..course], positions, completions)
+  for group, pick in picks {
+    invariant is_map_of(requirement_of, picks[..group], positions, completions)
 
-    attempt = pick else continue
+    candidate = pick else continue
     spec before = requirement_of
-    requirement_of[completions[attempt.completion].id] = positions[attempt.requirement]
+    requirement_of[completions[candidate.completion].id] = positions[candidate.requirement]
     prove every position in positions {
       every need: Amount {
         total_at(position, need, requirement_of, completions)
           == total_at(position, need, before, completions)
-            + if position == positions[attempt.requirement] {
-              requirement.worth(completions[attempt.completion], need)
+            + if position == positions[candidate.requirement] {
+              requirement.worth(completions[candidate.completion], need)
             } else {
               0
             }
       }
     } by {
-      one_more_placed(position, need, before, requirement_of, completions, attempt.completion)
+      one_more_placed(position, need, before, requirement_of, completions, candidate.completion)
     }
   }
 
@@ -162,24 +168,22 @@ fn by_id(picks: [Attempt?], positions: [Int], completions: Completions) -> Map<C
 }
 
 // One completion, as it would count for one requirement.
-data Attempt { completion: Int, requirement: Int, gain: Int, counts_until: Day? }
+data Candidate { completion: Int, requirement: Int, gain: Int, counts_until: Day? }
 
 // Here the requirements are in the order that they're filled, and `positions` has where each is
-// listed. `attempts[completion][requirement]` is none if that completion doesn't fit there.
+// listed. `candidates[completion][requirement]` is none if that completion doesn't fit there.
 type Choices {
   positions: List<Int>,
   needs: List<Int>,
-  attempts: List<List<Attempt?>>,
+  candidates: List<List<Candidate?>>,
   groupings: Groupings,
 }
 
 fn Choices.new(as_listed: [Requirement], transcript: Transcript) -> Choices {
-  claim has_attempts_of(result, as_listed, transcript)
+  claim has_candidates_of(result, as_listed, transcript)
   claim has_needs_of(result, as_listed, transcript)
-  claim every courses in result.groupings.ways {
-    repeats.keeps_retakes_together(
-      courses, transcript.completions, as_listed, transcript.repeatable,
-    )
+  claim every groups in result.groupings.ways {
+    repeats.keeps_retakes_together(groups, transcript.completions, as_listed, transcript.repeatable)
   }
 
   positions = filling_order(as_listed)
@@ -189,14 +193,14 @@ fn Choices.new(as_listed: [Requirement], transcript: Transcript) -> Choices {
     if requirement.is_waived(transcript.exceptions) { 0 } else { requirement.need.units() }
   })
 
-  attempts = List.filled_by(transcript.completions.size, completion => {
+  candidates = List.filled_by(transcript.completions.size, completion => {
     List.filled_by(positions.size, turn => {
-      attempt_at(completion, turn, as_listed[positions[turn]], transcript)
+      candidate_at(completion, turn, as_listed[positions[turn]], transcript)
     })
   })
 
   groupings = repeats.group_attempts(transcript.completions, as_listed, transcript.repeatable)
-  Choices { positions, needs, attempts, groupings }
+  Choices { positions, needs, candidates, groupings }
 }
 
 // Those with less choice go first, or another could take the only course that they can use.
@@ -208,11 +212,16 @@ fn filling_order(requirements: [Requirement]) -> List<Int> {
   positions
 }
 
-fn attempt_at(completion: Int, turn: Int, wanted: Requirement, transcript: Transcript) -> Attempt? {
-  claim is_attempt(result, completion, turn, wanted, transcript)
+fn candidate_at(
+  completion: Int,
+  turn: Int,
+  wanted: Requirement,
+  transcript: Transcript,
+) -> Candidate? {
+  claim is_candidate(result, completion, turn, wanted, transcript)
 
   fit = try wanted.fit(transcript.completions[completion], transcript.exceptions)
-  Attempt {
+  Candidate {
     completion,
     requirement: turn,
     gain: wanted.need.units_from(fit),
@@ -246,16 +255,16 @@ fn Choices.longest_lasting(self, on: Day, steps: Int) -> Arrangement {
   Arrangement { ..best, is_best }
 }
 
-// For each course, the attempt that's put where the fills say.
-fn Choices.picks_of(self, courses: [List<Int>], fills: Fills, on: Day) -> List<Attempt?> {
+// For each group, the candidate that's put where the fills say.
+fn Choices.picks_of(self, groups: [List<Int>], fills: Fills, on: Day) -> List<Candidate?> {
   proved require is_labeled(self)
-  claim are_valid(result, courses, self, on)
+  claim are_valid(result, groups, self, on)
 
-  List.filled_by(courses.size, course => {
-    requirement = try fills[course]
+  List.filled_by(groups.size, group => {
+    requirement = try fills[group]
     some(
-      @best_attempt(courses[course], requirement, on)
-        else panic("a course is only put where it adds")
+      @best_candidate(groups[group], requirement, on)
+        else panic("a group is only put where it adds")
     )
   })
 }
@@ -264,29 +273,31 @@ fn Choices.days_when_credit_is_lost(self, after: Day) -> List<Day> {
   claim every day in result { day > after }
 
   var days = Set<Day>()
-  for attempts in @attempts {
-    for attempt in attempts {
-      if attempt?.counts_until is some(last_day) and last_day >= after { days.add(last_day + 1) }
+  for candidates in @candidates {
+    for candidate in candidates {
+      if candidate?.counts_until is some(last_day) and last_day >= after { days.add(last_day + 1) }
     }
   }
 
   days.keys().sorted()
 }
 
-// Of one course's attempts, the one that adds most to the requirement on that day.
-fn Choices.best_attempt(self, course: [Int], requirement: Int, on: Day) -> Attempt? {
-  claim if result is some(attempt) {
-    is_among(attempt, course, requirement, self) and on <= (attempt.counts_until else on)
+// Of one group's candidates, the one that adds most to the requirement on that day.
+fn Choices.best_candidate(self, members: [Int], requirement: Int, on: Day) -> Candidate? {
+  claim if result is some(candidate) {
+    is_among(candidate, members, requirement, self) and on <= (candidate.counts_until else on)
   }
 
-  claim if helps(course, requirement, self, on) { result is some(attempt) and attempt.gain > 0 }
+  claim if helps(members, requirement, self, on) {
+    result is some(candidate) and candidate.gain > 0
+  }
 
-  course
+  members
     .filter_map(completion => {
-      attempt = try @attempts[completion][requirement]
-      if on <= (attempt.counts_until else on) { attempt } else { none }
+      candidate = try @candidates[completion][requirement]
+      if on <= (candidate.counts_until else on) { candidate } else { none }
     })
-    .max_by(attempt => attempt.gain)
+    .max_by(candidate => candidate.gain)
 }
 
 // How the courses of one of the groupings are shared out on one day. `ties` has each grouping that
@@ -305,8 +316,8 @@ fn Choices.arrange_on(self, on: Day, ways: [Int], edit budget: Budget) -> Arrang
 
   var each_way = List<Arrangement>()
   for way in ways {
-    gains = @groupings.ways[way].map(course => List.filled_by(@needs.size, requirement => {
-      @best_attempt(course, requirement, on)?.gain else 0
+    gains = @groupings.ways[way].map(members => List.filled_by(@needs.size, requirement => {
+      @best_candidate(members, requirement, on)?.gain else 0
     }))
 
     problem = Problem { needs: copy @needs, gains }
@@ -326,37 +337,37 @@ fn Choices.arrange_on(self, on: Day, ways: [Int], edit budget: Budget) -> Arrang
 // Gives each requirement that's short the courses that would help it, if they're unused or fill a
 // later one. That only changes anything if today's search stopped early. A later day's arrangement
 // may then have got further, and yet have left out a course because it has expired by that day.
-fn Choices.top_up(self, edit picks: List<Attempt?>, courses: [List<Int>], on: Day) {
-  proved require is_labeled(self) and are_valid(picks, courses, self, on)
-  claim are_valid(picks, courses, self, on)
+fn Choices.top_up(self, edit picks: List<Candidate?>, groups: [List<Int>], on: Day) {
+  proved require is_labeled(self) and are_valid(picks, groups, self, on)
+  claim are_valid(picks, groups, self, on)
   claim every turn, need in @needs {
-    total_of(picks, turn) >= need or has_all_that_helps(turn, picks, courses, self, on)
+    total_of(picks, turn) >= need or has_all_that_helps(turn, picks, groups, self, on)
   }
 
   for requirement, need in @needs {
     // One pass is enough, because a requirement never takes from an earlier one.
     invariant every turn in 0..requirement {
-      total_of(picks, turn) >= @needs[turn] or has_all_that_helps(turn, picks, courses, self, on)
+      total_of(picks, turn) >= @needs[turn] or has_all_that_helps(turn, picks, groups, self, on)
     }
 
-    @top_up_one(edit picks, courses, requirement, need, on)
+    @top_up_one(edit picks, groups, requirement, need, on)
   }
 }
 
 fn Choices.top_up_one(
   self,
-  edit picks: List<Attempt?>,
-  courses: [List<Int>],
+  edit picks: List<Candidate?>,
+  groups: [List<Int>],
   requirement: Int,
   need: Int,
   on: Day,
 ) {
-  proved require is_labeled(self) and are_valid(picks, courses, self, on)
-  claim are_valid(picks, courses, self, on)
+  proved require is_labeled(self) and are_valid(picks, groups, self, on)
+  claim are_valid(picks, groups, self, on)
   claim total_of(picks, requirement) >= need
-    or has_all_that_helps(requirement, picks, courses, self, on)
-  claim every course, pick in old picks {
-    if is_taken_by(pick, requirement) { picks[course] == pick }
+    or has_all_that_helps(requirement, picks, groups, self, on)
+  claim every group, pick in old picks {
+    if is_taken_by(pick, requirement) { picks[group] == pick }
   }
 
   claim every turn in 0..requirement { total_of(picks, turn) == total_of(old picks, turn) }
@@ -367,16 +378,16 @@ fn Choices.top_up_one(
     0
   })
 
-  for course, attempts in courses {
-    invariant every done in 0..course {
-      is_taken_by(picks[done], requirement) or not helps(courses[done], requirement, self, on)
+  for group, members in groups {
+    invariant every done in 0..group {
+      is_taken_by(picks[done], requirement) or not helps(groups[done], requirement, self, on)
     }
 
     if total >= need { return }
-    if picks[course] is some(held) and held.requirement <= requirement { continue }
-    if @best_attempt(attempts, requirement, on) is some(attempt) and attempt.gain > 0 {
-      picks[course] = attempt
-      total += attempt.gain
+    if picks[group] is some(held) and held.requirement <= requirement { continue }
+    if @best_candidate(members, requirement, on) is some(candidate) and candidate.gain > 0 {
+      picks[group] = candidate
+      total += candidate.gain
     }
   }
 }

@@ -1,4 +1,4 @@
-// Terms for the proofs in placement.stet.
+// Terms and lemmas for the proofs in placement.stet.
 part of placement
 
 // It has each requirement's position once, and those with less choice come first.
@@ -26,8 +26,8 @@ spec fn has_needs_of(
   }
 }
 
-spec fn is_attempt(
-  found: Attempt?,
+spec fn is_candidate(
+  found: Candidate?,
   completion: Int,
   turn: Int,
   wanted: Requirement,
@@ -38,29 +38,29 @@ spec fn is_attempt(
   taken = transcript.completions.get(completion) else return false
   has_exact_last_day = every day: Day {
     requirement.may_count(taken, wanted, transcript.exceptions, day)
-      == (found is some(attempt) and day <= (attempt.counts_until else day))
+      == (found is some(candidate) and day <= (candidate.counts_until else day))
   }
 
   has_exact_last_day
-    and if found is some(attempt) {
-      attempt.completion == completion
-        and attempt.requirement == turn
-        and attempt.gain == requirement.worth(taken, wanted.need)
+    and if found is some(candidate) {
+      candidate.completion == completion
+        and candidate.requirement == turn
+        and candidate.gain == requirement.worth(taken, wanted.need)
     }
 }
 
-spec fn has_attempts_of(
+spec fn has_candidates_of(
   choices: Choices,
   requirements: [Requirement],
   transcript: Transcript,
 ) -> Bool {
   is_order_of(choices.positions, requirements)
-    and choices.attempts.size == transcript.completions.size
-    and (every row in choices.attempts { row.size == requirements.size })
-    and every completion in 0..choices.attempts.size {
+    and choices.candidates.size == transcript.completions.size
+    and (every row in choices.candidates { row.size == requirements.size })
+    and every completion in 0..choices.candidates.size {
       every turn in 0..requirements.size {
-        is_attempt(
-          choices.attempts[completion][turn],
+        is_candidate(
+          choices.candidates[completion][turn],
           completion,
           turn,
           requirements[choices.positions[turn]],
@@ -70,28 +70,28 @@ spec fn has_attempts_of(
     }
 }
 
-spec fn is_among(attempt: Attempt, course: [Int], requirement: Int, choices: Choices) -> Bool {
-  any completion in course {
-    0 <= completion < choices.attempts.size
-      and 0 <= requirement < choices.attempts[completion].size
-      and choices.attempts[completion][requirement] == some(attempt)
+spec fn is_among(candidate: Candidate, members: [Int], requirement: Int, choices: Choices) -> Bool {
+  any completion in members {
+    0 <= completion < choices.candidates.size
+      and 0 <= requirement < choices.candidates[completion].size
+      and choices.candidates[completion][requirement] == some(candidate)
   }
 }
 
-// Each course's pick is one of its own attempts, and counts on that day.
-spec fn are_valid(picks: [Attempt?], courses: [List<Int>], choices: Choices, on: Day) -> Bool {
-  picks.size == courses.size and every course, pick in picks {
-    if pick is some(attempt) {
-      is_among(attempt, courses[course], attempt.requirement, choices)
-        and on <= (attempt.counts_until else on)
+// Each group's pick is one of its own candidates, and counts on that day.
+spec fn are_valid(picks: [Candidate?], groups: [List<Int>], choices: Choices, on: Day) -> Bool {
+  picks.size == groups.size and every group, pick in picks {
+    if pick is some(candidate) {
+      is_among(candidate, groups[group], candidate.requirement, choices)
+        and on <= (candidate.counts_until else on)
     }
   }
 }
 
-spec fn are_distinct(picks: [Attempt?], requirements: Int, completions: Int) -> Bool {
+spec fn are_distinct(picks: [Candidate?], requirements: Int, completions: Int) -> Bool {
   (every pick in picks {
-    if pick is some(attempt) {
-      0 <= attempt.completion < completions and 0 <= attempt.requirement < requirements
+    if pick is some(candidate) {
+      0 <= candidate.completion < completions and 0 <= candidate.requirement < requirements
     }
   })
     and every i in 0..picks.size {
@@ -104,37 +104,37 @@ spec fn are_distinct(picks: [Attempt?], requirements: Int, completions: Int) -> 
 // The map has the picks, and nothing else.
 spec fn is_map_of(
   requirement_of: Map<CompletionId, Int>,
-  picks: [Attempt?],
+  picks: [Candidate?],
   positions: [Int],
   completions: [Completion],
 ) -> Bool {
   every at, taken in completions {
     if requirement_of.get(taken.id) is some(position) {
       any pick in picks {
-        pick is some(attempt)
-          and attempt.completion == at
-          and positions.get(attempt.requirement) == some(position)
+        pick is some(candidate)
+          and candidate.completion == at
+          and positions.get(candidate.requirement) == some(position)
       }
     }
   }
 }
 
-// Each attempt knows its place in the table.
+// Each candidate knows its place in the table.
 spec fn is_labeled(choices: Choices) -> Bool {
-  every completion, row in choices.attempts {
+  every completion, row in choices.candidates {
     every turn, found in row {
-      if found is some(attempt) {
-        attempt.completion == completion and attempt.requirement == turn
+      if found is some(candidate) {
+        candidate.completion == completion and candidate.requirement == turn
       }
     }
   }
 }
 
-spec fn total_of(picks: [Attempt?], turn: Int) -> Int {
+spec fn total_of(picks: [Candidate?], turn: Int) -> Int {
   picks.sum(pick => if pick is some(held) and held.requirement == turn { held.gain } else { 0 })
 }
 
-spec fn are_worth(picks: [Attempt?], turn: Int, need: Amount, completions: [Completion]) -> Bool {
+spec fn are_worth(picks: [Candidate?], turn: Int, need: Amount, completions: [Completion]) -> Bool {
   every pick in picks {
     if pick is some(held) and held.requirement == turn {
       completions.get(held.completion) is some(taken)
@@ -144,29 +144,29 @@ spec fn are_worth(picks: [Attempt?], turn: Int, need: Amount, completions: [Comp
 }
 
 // The course fills this requirement or an earlier one.
-spec fn is_taken_by(pick: Attempt?, turn: Int) -> Bool {
+spec fn is_taken_by(pick: Candidate?, turn: Int) -> Bool {
   pick is some(held) and held.requirement <= turn
 }
 
-spec fn helps(course: [Int], turn: Int, choices: Choices, on: Day) -> Bool {
-  any completion in course {
-    0 <= completion < choices.attempts.size
-      and 0 <= turn < choices.attempts[completion].size
-      and choices.attempts[completion][turn] is some(attempt)
-      and on <= (attempt.counts_until else on)
-      and attempt.gain > 0
+spec fn helps(members: [Int], turn: Int, choices: Choices, on: Day) -> Bool {
+  any completion in members {
+    0 <= completion < choices.candidates.size
+      and 0 <= turn < choices.candidates[completion].size
+      and choices.candidates[completion][turn] is some(candidate)
+      and on <= (candidate.counts_until else on)
+      and candidate.gain > 0
   }
 }
 
 spec fn has_all_that_helps(
   turn: Int,
-  picks: [Attempt?],
-  courses: [List<Int>],
+  picks: [Candidate?],
+  groups: [List<Int>],
   choices: Choices,
   on: Day,
 ) -> Bool {
-  picks.size == courses.size and every course, pick in picks {
-    is_taken_by(pick, turn) or not helps(courses[course], turn, choices, on)
+  picks.size == groups.size and every group, pick in picks {
+    is_taken_by(pick, turn) or not helps(groups[group], turn, choices, on)
   }
 }
 
