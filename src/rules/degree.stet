@@ -7,8 +7,8 @@ import ./credit { Credits }
 import ./days { Day }
 import ./origin { CompletionId }
 import ./placement { Transcript }
-import ./repeats
 import ./requirement { Amount, Completion, Fit, Requirement }
+import ./retakes
 
 // How one requirement stands.
 pub data Line is Json {

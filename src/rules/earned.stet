@@ -1,5 +1,6 @@
 // A student's total of credits. It's given no program, catalog or exception, so two courses are
-// attempts at one only if the audit of every program would say so.
+// attempts at one only if the audit of every program would say so. That's why its rule is
+// narrower than the one in retakes.stet, and has to stay so.
 part proofs/earned
 
 import ./credit { Credits }
@@ -10,7 +11,7 @@ import ./origin { CompletionId }
 import ./placement { Completions }
 import ./renumbering
 import ./requirement { Completion }
-import ./selection { Attempts }
+import ./total_search { Attempts }
 
 // The rule, for claims. The course isn't repeatable, the other counts as it, and links of any dates
 // lead back. One that only leads to it one way is another course, since a program may require both.
@@ -26,7 +27,7 @@ spec fn is_retaken_by(
 }
 
 // For claims. No two of the counted are attempts at one course.
-spec fn has_no_retake(
+spec fn can_all_earn(
   counted: [CompletionId],
   completions: [Completion],
   repeatable: Set<Text>,
@@ -57,7 +58,7 @@ pub spec fn is_total(
   opaque
 
   is_reached = any counted: [CompletionId] {
-    has_no_retake(counted, completions, repeatable, links)
+    can_all_earn(counted, completions, repeatable, links)
       and (every id in counted {
         any taken in completions { taken.id == id }
       })
@@ -65,7 +66,7 @@ pub spec fn is_total(
   }
 
   is_reached and every counted: [CompletionId] {
-    if has_no_retake(counted, completions, repeatable, links) {
+    if can_all_earn(counted, completions, repeatable, links) {
       units_of(counted, completions) <= total.units
     }
   }
@@ -80,7 +81,7 @@ pub fn credits_earned(
 
   attempts = Attempts {
     credits: completions.map(taken => taken.credits),
-    are_same: compare_all(completions, repeatable, links),
+    are_same: compare_for_total(completions, repeatable, links),
   }
 
   best = attempts.best_choice()
@@ -90,7 +91,7 @@ pub fn credits_earned(
 }
 
 // For each two completions, whether they're attempts at one course.
-fn compare_all(
+fn compare_for_total(
   completions: [Completion],
   repeatable: Set<Text>,
   links: [Equivalence],
@@ -166,7 +167,7 @@ pub proof fn only_retakes_are_left_out(
 
   history.names_come_from_chains(saved, completions, links, on)
   spec all = completions.map(taken => taken.id)
-  prove has_no_retake(all, completions, repeatable, links)
+  prove can_all_earn(all, completions, repeatable, links)
 }
 
 // Two attempts under one code never both count, whatever the links, unless it's repeatable.

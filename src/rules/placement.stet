@@ -3,12 +3,12 @@
 // positions in the transcript.
 part proofs/placement
 
+import ./audit_matching { Fills, Problem }
+import ./audit_search { Budget, Matching }
 import ./days { Day }
-import ./matching { Fills, Problem }
 import ./origin { CompletionId }
-import ./repeats { Groupings }
 import ./requirement { Amount, Completion, Exception, Requirement }
-import ./search { Budget, Matching }
+import ./retakes { Groupings }
 
 // An id is the table's key, so only a mistake in loading the rows could give one twice.
 pub type Completions = List<Completion>
@@ -48,7 +48,7 @@ pub spec fn puts_no_retake(
   every one in student.completions {
     every other in student.completions {
       if one.id != other.id and requirement_of.has(one.id) and requirement_of.has(other.id) {
-        not repeats.are_one_course(one, other, requirements, student.repeatable)
+        not retakes.are_one_course(one, other, requirements, student.repeatable)
       }
     }
   }
@@ -90,7 +90,7 @@ pub fn place(
   requirements: [Requirement],
   transcript: Transcript,
   on: Day,
-  steps: Int = search.steps_for_an_audit,
+  steps: Int = audit_search.steps_for_an_audit,
 ) -> Placement {
   claim puts_what_counts(result.requirement_of, requirements, transcript, on)
   claim puts_no_retake(result.requirement_of, requirements, transcript)
@@ -183,7 +183,7 @@ fn Choices.new(as_listed: [Requirement], transcript: Transcript) -> Choices {
   claim has_candidates_of(result, as_listed, transcript)
   claim has_needs_of(result, as_listed, transcript)
   claim every groups in result.groupings.ways {
-    repeats.keeps_retakes_together(groups, transcript.completions, as_listed, transcript.repeatable)
+    retakes.keeps_retakes_together(groups, transcript.completions, as_listed, transcript.repeatable)
   }
 
   positions = filling_order(as_listed)
@@ -199,7 +199,7 @@ fn Choices.new(as_listed: [Requirement], transcript: Transcript) -> Choices {
     })
   })
 
-  groupings = repeats.group_attempts(transcript.completions, as_listed, transcript.repeatable)
+  groupings = retakes.group_attempts(transcript.completions, as_listed, transcript.repeatable)
   Choices { positions, needs, candidates, groupings }
 }
 
@@ -321,7 +321,7 @@ fn Choices.arrange_on(self, on: Day, ways: [Int], edit budget: Budget) -> Arrang
     }))
 
     problem = Problem { needs: copy @needs, gains }
-    Matching { fills, is_best } = search.best_matching(problem, edit budget)
+    Matching { fills, is_best } = audit_search.best_matching(problem, edit budget)
     each_way.push(Arrangement { way, on, fills, progress: problem.progress(fills), is_best })
   }
 

@@ -60,7 +60,7 @@ test "a search that stops early doesn't spend a required course to make progress
 
 test "a record with too many groupings to try isn't said to be placed at its best" {
   (count, is_best) = each((4, true), (5, false))
-  names = repeats.merged_courses(count)
+  names = retakes.standing_for_two(count)
   student = transcript(List.filled_by(names.size, id => completed(id, names[id])))
   placement = place([needing("free", :courses(100))], student, today)
   expect placement.is_best == is_best and placement.requirement_of.size == 2 * count

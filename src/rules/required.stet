@@ -5,8 +5,8 @@ import ./equivalence { Chains, Equivalence }
 import ./history { History }
 import ./placement { Transcript }
 import ./renumbering
-import ./repeats
 import ./requirement { Completion, Exception, Requirement }
+import ./retakes
 
 // The rule, for claims. A requirement lists the course that leaves no choice and isn't waived.
 pub spec fn is_required(
@@ -150,7 +150,7 @@ pub proof fn required_courses_are_not_retakes(
     every other in seen.completions {
       if is_required(one.course, requirements, student.exceptions)
           and is_required(other.course, requirements, student.exceptions)
-          and repeats.are_one_course(one, other, requirements, seen.repeatable) {
+          and retakes.are_one_course(one, other, requirements, seen.repeatable) {
         equivalence.has_chain(one.course, other.course, links)
           and equivalence.has_chain(other.course, one.course, links)
       }
@@ -192,7 +192,7 @@ pub proof fn retakes_are_still_retakes(
         other.names.has(one.course) and equivalence.has_chain(one.course, other.course, links)
       if (one.course == other.course or is_renumbered or leads_back)
           and not student.repeatable.has(one.course) {
-        repeats.are_one_course(
+        retakes.are_one_course(
           seen.completions[i],
           seen.completions[j],
           requirements,

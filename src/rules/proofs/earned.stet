@@ -39,7 +39,7 @@ proof fn is_one_choice(
 ) {
   require describes(attempts, completions, repeatable, links)
   require every at, taken in completions { chosen.has(at) == counted.has(taken.id) }
-  claim attempts.allows(chosen) == has_no_retake(counted, completions, repeatable, links)
+  claim attempts.allows(chosen) == can_all_earn(counted, completions, repeatable, links)
   claim attempts.worth(chosen, range_list(0, completions.size)) == units_of(counted, completions)
 }
 
@@ -65,7 +65,7 @@ proof fn best_choice_is_the_total(
   }
 
   prove every counted: [CompletionId] {
-    if has_no_retake(counted, completions, repeatable, links) {
+    if can_all_earn(counted, completions, repeatable, links) {
       units_of(counted, completions) <= total.units
     }
   } by {
@@ -89,7 +89,7 @@ proof fn more_earn_no_less(
   claim before <= after
 
   prove every counted: [CompletionId] {
-    if has_no_retake(counted, few, repeatable, links) and every id in counted {
+    if can_all_earn(counted, few, repeatable, links) and every id in counted {
       any taken in few { taken.id == id }
     } {
       units_of(counted, few) <= after.units

@@ -121,7 +121,7 @@ pub spec fn counts_no_retake(
   every one in student.completions {
     every other in student.completions {
       if one.id != other.id and is_counted(lines, one.id) and is_counted(lines, other.id) {
-        not repeats.are_one_course(one, other, requirements, student.repeatable)
+        not retakes.are_one_course(one, other, requirements, student.repeatable)
       }
     }
   }

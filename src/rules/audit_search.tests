@@ -1,5 +1,5 @@
 import random
-import ./matching { best_progress, small_problem }
+import ./audit_matching { best_progress, small_problem }
 
 const six_and_seven = Problem { needs: [6, 7], gains: [[4, 4], [3, 3], [3, 3], [3, 3]] }
 

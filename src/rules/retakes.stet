@@ -1,5 +1,6 @@
-// A course that's taken again, under the same number or an equivalent one, still counts only once.
-part proofs/repeats
+// In an audit, a course that's taken again, under the same number or an equivalent one, counts only
+// once. This rule goes by what the program lists, so the total has its own, in earned.stet.
+part proofs/retakes
 
 import ./requirement { Completion, Requirement }
 
@@ -78,7 +79,7 @@ pub spec fn keeps_retakes_together(
 }
 
 // For claims. No two of the completions at these positions are attempts at one course.
-spec fn has_no_retake(
+spec fn can_all_count(
   chosen: Set<Int>,
   completions: [Completion],
   requirements: [Requirement],
@@ -123,18 +124,18 @@ pub fn group_attempts(
 
   // Courses that differ are never kept from counting together.
   claim every chosen: Set<Int> {
-    if result.is_all and has_no_retake(chosen, completions, requirements, repeatable) {
+    if result.is_all and can_all_count(chosen, completions, requirements, repeatable) {
       any groups in result.ways { allows(groups, chosen) }
     }
   }
 
-  are_same = compare_all(completions, requirements, repeatable)
+  are_same = compare_for_audit(completions, requirements, repeatable)
   all = List.filled_by(completions.size, at => at)
   prove every at in 0..completions.size { all[at] == at and all.has(at) }
 
   var ways = List<Grouping>(), waiting: List<List<Int>> = [all]
   prove every chosen: Set<Int> {
-    if has_no_retake(chosen, completions, requirements, repeatable) { includes(waiting[0], chosen) }
+    if can_all_count(chosen, completions, requirements, repeatable) { includes(waiting[0], chosen) }
   }
 
   while ways.size < most_ways {
@@ -145,7 +146,7 @@ pub fn group_attempts(
     invariant every kept in waiting { are_positions(kept, completions.size) }
 
     invariant every chosen: Set<Int> {
-      if has_no_retake(chosen, completions, requirements, repeatable) {
+      if can_all_count(chosen, completions, requirements, repeatable) {
         (any groups in ways { allows(groups, chosen) })
           or any kept in waiting { includes(kept, chosen) }
       }
@@ -156,7 +157,7 @@ pub fn group_attempts(
       with_it = kept.filter(other => other == at or not are_same[at][other])
       without_it = kept.filter(other => other != at)
       prove every chosen: Set<Int> {
-        if has_no_retake(chosen, completions, requirements, repeatable) and includes(kept, chosen) {
+        if can_all_count(chosen, completions, requirements, repeatable) and includes(kept, chosen) {
           if chosen.has(at) { includes(with_it, chosen) } else { includes(without_it, chosen) }
         }
       }
@@ -167,7 +168,7 @@ pub fn group_attempts(
     }
 
     prove every chosen: Set<Int> {
-      if has_no_retake(chosen, completions, requirements, repeatable) and includes(kept, chosen) {
+      if can_all_count(chosen, completions, requirements, repeatable) and includes(kept, chosen) {
         allows(groups, chosen)
       }
     }
@@ -181,7 +182,7 @@ pub fn group_attempts(
 // For each two completions, whether they're attempts at one course. They are if both count as a
 // course that's one of the two, or that the program lists. Sharing any other name means nothing:
 // two courses stay apart in the catalogs from before they were merged.
-fn compare_all(
+fn compare_for_audit(
   completions: [Completion],
   requirements: [Requirement],
   repeatable: Set<Text>,

@@ -1,5 +1,5 @@
-// Terms for the proofs in repeats.stet.
-part of repeats
+// Terms for the proofs in retakes.stet.
+part of retakes
 
 spec fn includes(kept: [Int], chosen: Set<Int>) -> Bool {
   every at in chosen { kept.has(at) }

@@ -1,14 +1,14 @@
 import random
 
 // Tries every way to share out the courses from `course` on, and returns the best progress.
-fn best_by_trying_all(problem: Problem, course: Int, earned: List<Int>) -> List<Int> {
-  if course == problem.gains.size { return earned }
+fn best_by_trying_all(problem: Problem, course: Int, gained: List<Int>) -> List<Int> {
+  if course == problem.gains.size { return gained }
 
-  var best = best_by_trying_all(problem, course + 1, earned)
+  var best = best_by_trying_all(problem, course + 1, gained)
   for requirement, gain in problem.gains[course] {
     if gain == 0 { continue }
-    var next = earned
-    next[requirement] = min(earned[requirement] + gain, problem.needs[requirement])
+    var next = gained
+    next[requirement] = min(gained[requirement] + gain, problem.needs[requirement])
     found = best_by_trying_all(problem, course + 1, next)
     if found > best { best = found }
   }

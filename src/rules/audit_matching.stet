@@ -1,6 +1,6 @@
-// Shares courses out among requirements, each course to at most one. Requirements are served in
-// order: an earlier one never goes short for a later one, but gives up a course if another will do.
-// Here both are only numbers, and each requirement has its own unit.
+// Shares courses out among an audit's requirements, each course to at most one. Requirements are
+// served in order: an earlier one never goes short for a later one, but gives up a course if
+// another will do. Here both are only numbers, and each requirement has its own unit.
 
 // `gains[course][requirement]` is what the course would add, or 0 if it doesn't count there.
 pub data Problem { needs: List<Int>, gains: List<List<Int>> }
@@ -15,13 +15,13 @@ pub type Fills = List<Int?>
 
 // How much of each requirement is met. Of two such lists, the greater is the better.
 pub fn Problem.progress(self, fills: Fills) -> List<Int> {
-  var earned = List.filled(@needs.size, 0)
+  var gained = List.filled(@needs.size, 0)
   for course, fill in fills {
     requirement = fill else continue
-    earned[requirement] += @gains[course][requirement]
+    gained[requirement] += @gains[course][requirement]
   }
 
-  List.filled_by(@needs.size, requirement => min(earned[requirement], @needs[requirement]))
+  List.filled_by(@needs.size, requirement => min(gained[requirement], @needs[requirement]))
 }
 
 // Fills each requirement in turn, moving earlier choices aside by chains of swaps. That's the best
@@ -29,7 +29,7 @@ pub fn Problem.progress(self, fills: Fills) -> List<Int> {
 pub fn Problem.match_by_swaps(self) -> Fills {
   var fills: Fills = List.filled(@gains.size, none)
   for requirement, need in @needs {
-    while @earned(fills, requirement) < need {
+    while @gained(fills, requirement) < need {
       var least_tried = List.filled(@needs.size, Int.max_value())
       if not @add_course(edit fills, requirement, 1, edit least_tried) { break }
     }
@@ -38,7 +38,7 @@ pub fn Problem.match_by_swaps(self) -> Fills {
   fills
 }
 
-fn Problem.earned(self, fills: Fills, requirement: Int) -> Int {
+fn Problem.gained(self, fills: Fills, requirement: Int) -> Int {
   var total = 0
   for course, fill in fills {
     if fill == some(requirement) { total += @gains[course][requirement] }

@@ -1,7 +1,7 @@
-// Chooses the attempts that earn the most, where no two that are attempts at one course may both
-// count. A course that stands for two others makes that a search. Unlike an audit's, it never stops
-// early, since a total that's only near the best could be less on a later day.
-part proofs/selection
+// For the total of credits, chooses the attempts that earn the most, where no two at one course may
+// both count. A course that stands for two others makes that a search. Unlike an audit's, it never
+// stops early, since a total that's only near the best could be less on a later day.
+part proofs/total_search
 
 import graph
 import ./credit { Credits }

@@ -1,5 +1,5 @@
-// Why each step of the search in selection.stet keeps the best choice.
-part of selection
+// Why each step of total_search.stet keeps the best choice.
+part of total_search
 
 pub spec fn Attempts.units(self, at: Int) -> Int {
   if 0 <= at < @credits.size { @credits[at].units } else { 0 }

@@ -1,7 +1,7 @@
-// Finds the best matching when courses differ in credits. Swaps can then miss it: needs of 6 and 7
-// are met by 3 + 3 and 4 + 3, but not once the first has taken the 4. No fast way is known for
-// every such problem, so the search has a budget, and says if it ran out.
-import ./matching { Fills, Problem }
+// Finds an audit's best matching when courses differ in credits. Swaps can then miss it: needs of 6
+// and 7 are met by 3 + 3 and 4 + 3, but not once the first has taken the 4. No fast way is known
+// for every such problem, so the search has a budget, and says if it ran out.
+import ./audit_matching { Fills, Problem }
 
 // A step is about one look at a gain. A typical degree takes some 30,000.
 pub const steps_for_an_audit = 20_000_000

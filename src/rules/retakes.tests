@@ -29,7 +29,7 @@ test "a course that stands for two others counts, or else they do" {
 }
 
 // The names of `count` courses that each stand for two others, and of those others.
-pub fn merged_courses(count: Int) -> List<List<Str>> {
+pub fn standing_for_two(count: Int) -> List<List<Str>> {
   all: List<List<Str>> = [
     ["Aa", "A", "a"],
     ["Bb", "B", "b"],
@@ -41,6 +41,6 @@ pub fn merged_courses(count: Int) -> List<List<Str>> {
 }
 
 test "every way is tried for four such courses, and it's said if some are left out" {
-  expect grouped(merged_courses(4)).is_all and grouped(merged_courses(4)).ways.size == 16
-  expect not grouped(merged_courses(5)).is_all
+  expect grouped(standing_for_two(4)).is_all and grouped(standing_for_two(4)).ways.size == 16
+  expect not grouped(standing_for_two(5)).is_all
 }
