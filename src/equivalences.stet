@@ -11,6 +11,7 @@ import ./courses
 import ./inputs { Code, NoBody, Paging }
 import ./rules/days { Day }
 import ./rules/equivalence { Equivalence }
+import ./rules/renumbering
 
 pub fn add_routes(edit router: http.Router<Text>) {
   router.read("GET /equivalences", list_equivalences)
@@ -75,7 +76,7 @@ fn add_renumbering(registrar: Registrar, edit tx: Tx, new: Renumbering) -> Creat
   courses.check_exists(edit tx, "new_code", new.new_code)
   _ = error.check_field("effective_on", Day.read("{new.effective_on - 1}"), "is too early")
 
-  links = equivalence.renumbering(new.old_code, new.new_code, new.effective_on)
+  links = renumbering.links_for(new.old_code, new.new_code, new.effective_on)
   Created(AddedBoth { ids: links.map(link => insert(registrar, edit tx, link)) })
 }
 

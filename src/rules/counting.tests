@@ -10,7 +10,7 @@ test "an equivalence goes one way, and covers both of its days" {
 }
 
 test "a course that's renumbered twice counts under each of its numbers" {
-  links = equivalence.renumbering("A", "B", 100) + equivalence.renumbering("B", "C", 200)
+  links = renumbering.links_for("A", "B", 100) + renumbering.links_for("B", "C", 200)
   expect names("A", 99, links) == "A B C"
   expect names("B", 100, links) == "B A C"
   expect names("C", 200, links) == "C B A"
@@ -18,7 +18,7 @@ test "a course that's renumbered twice counts under each of its numbers" {
 }
 
 test "two courses that are merged into one don't count as each other" {
-  links = equivalence.renumbering("A", "C", 100) + equivalence.renumbering("B", "C", 100)
+  links = renumbering.links_for("A", "C", 100) + renumbering.links_for("B", "C", 100)
   expect names("A", 50, links) == "A C"
 }
 
@@ -32,7 +32,7 @@ test "a circle of equivalences ends" {
 
 test "a chain keeps its heading through a plain renumbering" {
   links = [("A", "C"), ("B", "C"), ("C", "D"), ("D", "E"), ("D", "F")].flat_map(
-    ((was, now)) => equivalence.renumbering(was, now, 100)
+    ((was, now)) => renumbering.links_for(was, now, 100)
   )
 
   expect names("A", 0, links) == "A C D E F"
@@ -41,7 +41,7 @@ test "a chain keeps its heading through a plain renumbering" {
 
 test "a course that's reached with two headings is named once, and followed with each" {
   links = [("A", "C"), ("B", "C"), ("A", "D"), ("C", "D"), ("C", "E")].flat_map(
-    ((was, now)) => equivalence.renumbering(was, now, 100)
+    ((was, now)) => renumbering.links_for(was, now, 100)
   )
   direct = Equivalence { course: "A", counts_as: "C", taken_from: none, taken_until: none }
 

@@ -32,7 +32,7 @@ test "a retake earns once, at the most credits that an attempt had, unless it's 
 }
 
 test "a course earns once under all of its numbers, even if one of them is repeatable" {
-  links = equivalence.renumbering("A", "B", 100) + equivalence.renumbering("B", "C", 101)
+  links = renumbering.links_for("A", "B", 100) + renumbering.links_for("B", "C", 101)
   expect totals([("A", 3), ("B", 4), ("C", 2)], links) == "3 4 4"
   expect totals([("A", 3), ("X", 0), ("C", 2), ("C", 2)], links, ["C"]) == "3 3 3 4"
   expect totals([("A", 3), ("B", 4), ("C", 2)], links, ["A", "B", "C"]) == "3 7 9"
@@ -50,18 +50,18 @@ test "a chain back may have any dates, but one of the two has to count as the ot
 }
 
 test "a course that was merged from two others, or split into them, earns or else they do" {
-  merged = equivalence.renumbering("A", "C", 200) + equivalence.renumbering("B", "C", 200)
+  merged = renumbering.links_for("A", "C", 200) + renumbering.links_for("B", "C", 200)
   expect totals([("A", 3), ("B", 3), ("C", 5)], merged) == "3 6 6"
   expect totals([("A", 3), ("B", 3), ("C", 7)], merged) == "3 6 7"
 
-  split = equivalence.renumbering("C", "A", 100) + equivalence.renumbering("C", "B", 100)
+  split = renumbering.links_for("C", "A", 100) + renumbering.links_for("C", "B", 100)
   expect totals([("C", 6), ("A", 4), ("B", 4)], split) == "6 6 8"
 }
 
 test "the total is exact for a hundred merged courses, where an audit tries only four" {
   codes = List.filled_by(300, at => "C{at}")
   links = List
-    .filled_by(200, half => equivalence.renumbering(codes[half], codes[200 + half / 2], 20_000))
+    .filled_by(200, half => renumbering.links_for(codes[half], codes[200 + half / 2], 20_000))
     .flat_map(pair => copy pair)
 
   // Every second merged course is worth more than its halves.

@@ -158,22 +158,3 @@ fn reached_by(course: Text, steps: Map<Text, List<Text>>) -> Set<Text> {
 
   graph.reachable([course], name => copy steps.get(name) else [])
 }
-
-// When a number changes, the old course counts as the new, and the new as the old. These dates are
-// what mark the two as a renumbering, and they limit neither while both are there.
-pub fn renumbering(old_code: Str, new_code: Str, effective_on: Day) -> List<Equivalence> {
-  [
-    Equivalence {
-      course: old_code,
-      counts_as: new_code,
-      taken_from: none,
-      taken_until: effective_on - 1,
-    },
-    Equivalence {
-      course: new_code,
-      counts_as: old_code,
-      taken_from: effective_on,
-      taken_until: none,
-    },
-  ]
-}

@@ -1,7 +1,39 @@
-// What each equivalence means to a chain. A renumbering is saved as two plain equivalences, so it's
-// known only by their dates, and ends when either is deleted.
+// Renumberings, and what each equivalence means to a chain. A renumbering is saved as two plain
+// equivalences, so it's known only by their dates, and ends when either is deleted.
 import ./days { Day }
 import ./equivalence { Equivalence }
+
+// When a number changes, the old course counts as the new, and the new as the old. These dates are
+// what mark the two as a renumbering, and they limit neither while both are there.
+pub fn links_for(old_code: Str, new_code: Str, effective_on: Day) -> List<Equivalence> {
+  last_day = effective_on - 1
+  to_new = Equivalence {
+    course: old_code,
+    counts_as: new_code,
+    taken_from: none,
+    taken_until: last_day,
+  }
+
+  [to_new, link_back(to_new, last_day)]
+}
+
+// The link back that would make this one a renumbering of its course.
+fn other_half(link: Equivalence) -> Equivalence? {
+  claim every other: Equivalence { (result == some(other)) == is_pair(link, other) }
+
+  if link.taken_from is not none { return none }
+  link_back(link, try link.taken_until)
+}
+
+// `last_day` is that of the old code.
+fn link_back(to_new: Equivalence, last_day: Day) -> Equivalence {
+  Equivalence {
+    course: to_new.counts_as,
+    counts_as: to_new.course,
+    taken_from: last_day + 1,
+    taken_until: none,
+  }
+}
 
 pub type Kind =
   | renumbered  // Half of a renumbering that's in no merge or split.
@@ -23,7 +55,7 @@ pub spec fn is_pair(to_new: Equivalence, to_old: Equivalence) -> Bool {
 
 // The two links that POST /renumberings saves are such a pair.
 pub proof fn posted_links_are_a_pair(old_code: Str, new_code: Str, effective_on: Day) {
-  claim if equivalence.renumbering(old_code, new_code, effective_on) returns links {
+  claim if links_for(old_code, new_code, effective_on) returns links {
     links.size == 2
       and links[0].course == old_code
       and links[0].counts_as == new_code
@@ -132,20 +164,6 @@ fn find_pairs(links: [Equivalence]) -> (Set<Equivalence>, Set<Equivalence>) {
   }
 
   (to_new, to_old)
-}
-
-// The link back that would make this one a renumbering of its course.
-fn other_half(link: Equivalence) -> Equivalence? {
-  claim every other: Equivalence { (result == some(other)) == is_pair(link, other) }
-
-  if link.taken_from is not none { return none }
-  last_day = try link.taken_until
-  Equivalence {
-    course: link.counts_as,
-    counts_as: link.course,
-    taken_from: last_day + 1,
-    taken_until: none,
-  }
 }
 
 // The old and new codes of each renumbering that shares just one of them with another.

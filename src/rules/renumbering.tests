@@ -1,5 +1,5 @@
 fn pair(old_code: Str, new_code: Str, effective_on: Day = 100) -> List<Equivalence> {
-  equivalence.renumbering(old_code, new_code, effective_on)
+  links_for(old_code, new_code, effective_on)
 }
 
 test "a renumbering is two links with just its dates, in either order" {
