@@ -27,9 +27,9 @@ pub spec fn has_chain(from: Text, to: Text, links: [Equivalence]) -> Bool {
 }
 
 // A proof's own count, which has no limit.
-spec data Steps { count: Int }
+pub spec data Steps { count: Int }
 
-spec fn is_within(from: Text, to: Text, steps: Int, links: [Equivalence]) -> Bool {
+pub spec fn is_within(from: Text, to: Text, steps: Int, links: [Equivalence]) -> Bool {
   decreases steps
 
   from == to
@@ -66,73 +66,6 @@ pub fn Chains.reach_of(self, course: Text) -> Reach {
   proof search_is_exact(behind, course, @backward, false, @links)
 
   Reach { one_way: ahead.difference(behind), all: ahead }
-}
-
-// For each link, whether it leads one way. A search from each would take too long on a long chain,
-// so the library ranks the courses, and its answer is checked.
-pub fn are_one_way(links: [Equivalence]) -> List<Bool> {
-  claim result.size == links.size
-  claim every at, link in links {
-    result[at] == leads_one_way(link.course, link.counts_as, links)
-  }
-
-  ranks = rank_courses(links)
-  if not links.all(link => link.never_rises(ranks)) { panic("no link leads to a higher rank") }
-  level = links.filter(link => link.is_level(ranks))
-  if not all_lead_back(level) { panic("courses of one rank lead to each other") }
-
-  proof ranks_are_exact(ranks, level, links)
-  links.map(link => not link.is_level(ranks))
-}
-
-// Courses that lead to each other share a rank, which is above that of any other that they lead to.
-fn rank_courses(links: [Equivalence]) -> Map<Text, Int> {
-  courses = Set.of(links.flat_map(link => [copy link.course, copy link.counts_as]))
-  edges = links.map(link => (copy link.course, copy link.counts_as))
-
-  var ranks = Map<Text, Int>()
-  for rank, group in graph.strongly_connected_components(courses.keys(), edges) {
-    for course in group { ranks[course] = rank }
-  }
-
-  ranks
-}
-
-fn Equivalence.never_rises(self, ranks: Map<Text, Int>) -> Bool {
-  ranks.get(@course) is some(from) and ranks.get(@counts_as) is some(to) and to <= from
-}
-
-fn Equivalence.is_level(self, ranks: Map<Text, Int>) -> Bool {
-  ranks.get(@course) == ranks.get(@counts_as)
-}
-
-fn all_lead_back(links: [Equivalence]) -> Bool {
-  claim if result {
-    every link in links { not leads_one_way(link.course, link.counts_as, links) }
-  }
-
-  chains = Chains(links)
-  var checked = Set<Text>()
-  for at, link in links {
-    invariant every earlier in links[..at] { checked.has(earlier.course) }
-    invariant every course in checked {
-      every other: Text { not leads_one_way(course, other, links) }
-    }
-
-    if checked.has(link.course) { continue }
-    reach = chains.reach_of(link.course)
-    if not reach.one_way.is_empty() { return false }
-
-    prove every course in reach.all {
-      every other: Text { not leads_one_way(course, other, links) }
-    } by {
-      one_way_is_inherited(course, links)
-    }
-
-    checked.add_all(reach.all)
-  }
-
-  true
 }
 
 // The courses that are one link away from each, either the way that the links go or against it.

@@ -2,6 +2,7 @@
 // equivalences, so it's known only by their dates, and ends when either is deleted.
 import ./days { Day }
 import ./equivalence { Equivalence }
+import ./ranking
 
 // When a number changes, the old course counts as the new, and the new as the old. These dates are
 // what mark the two as a renumbering, and they limit neither while both are there.
@@ -127,7 +128,7 @@ pub fn kinds_of(links: [Equivalence]) -> List<Kind> {
     }
   }
 
-  is_one_way = equivalence.are_one_way(links)
+  is_one_way = ranking.are_one_way(links)
   List.filled_by(links.size, at => {
     link = links[at]
     if to_new.has(link) {
