@@ -167,24 +167,7 @@ table heading_after(kind: Kind, heading: Heading) -> Heading? {
   :back                   | _        => :back
 }
 
-// A chain that holds in one term is a chain whatever the dates.
-pub proof fn names_are_on_chains(
-  names: [Text],
-  course: Text,
-  term_starts_on: Day,
-  links: [Equivalence],
-) {
-  require are_names_of(names, course, term_starts_on, links)
-  claim names.has(course) and every name in names { equivalence.has_chain(course, name, links) }
-
-  prove every stops: [Stop] {
-    if are_stops_of(stops, course, term_starts_on, links) {
-      every stop in stops { equivalence.has_chain(course, stop.course, links) }
-    }
-  } by {
-    stops_are_on_chains(stops, course, term_starts_on, links, stops.size)
-  }
-}
+// The rest of this file proves rules that README.md gives. The lemmas are in proofs/.
 
 // Each of a renumbering's codes counts as the other in every term, whatever else is recorded.
 pub proof fn renumbering_always_holds(

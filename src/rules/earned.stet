@@ -123,6 +123,8 @@ fn compare_for_total(
   }))
 }
 
+// The rest of this file proves rules that README.md gives. The lemmas are in proofs/.
+
 // As the records stand, the total on a later day is never less.
 pub proof fn total_never_falls(
   saved: History,

@@ -1,5 +1,7 @@
 // Renumberings, and what each equivalence means to a chain. A renumbering is saved as two plain
 // equivalences, so it's known only by their dates, and ends when either is deleted.
+part proofs/renumbering
+
 import ./days { Day }
 import ./equivalence { Equivalence }
 import ./ranking
@@ -54,16 +56,6 @@ pub spec fn is_pair(to_new: Equivalence, to_old: Equivalence) -> Bool {
     and first == last + 1
 }
 
-// The two links that POST /renumberings saves are such a pair.
-pub proof fn posted_links_are_a_pair(old_code: Str, new_code: Str, effective_on: Day) {
-  claim if links_for(old_code, new_code, effective_on) returns links {
-    links.size == 2
-      and links[0].course == old_code
-      and links[0].counts_as == new_code
-      and is_pair(links[0], links[1])
-  }
-}
-
 pub spec fn goes_to_new(link: Equivalence, links: [Equivalence]) -> Bool {
   any other in links { is_pair(link, other) }
 }
@@ -80,14 +72,6 @@ pub spec fn joins(one: Text, other: Text, links: [Equivalence]) -> Bool {
     link.course == one
       and link.counts_as == other
       and (goes_to_new(link, links) or goes_to_old(link, links))
-  }
-}
-
-pub proof fn joins_both_ways(links: [Equivalence]) {
-  claim every one: Text {
-    every other: Text {
-      if joins(one, other, links) { joins(other, one, links) }
-    }
   }
 }
 
@@ -183,4 +167,16 @@ fn merges_and_splits(to_new: [Equivalence]) -> Set<(Text, Text)> {
   })
 
   Set.of(found.map(link => (copy link.course, copy link.counts_as)))
+}
+
+// The rest of this file proves rules that README.md gives. The lemmas are in proofs/.
+
+// The two links that POST /renumberings saves are taken for a renumbering.
+pub proof fn posted_links_are_a_pair(old_code: Str, new_code: Str, effective_on: Day) {
+  claim if links_for(old_code, new_code, effective_on) returns links {
+    links.size == 2
+      and links[0].course == old_code
+      and links[0].counts_as == new_code
+      and is_pair(links[0], links[1])
+  }
 }

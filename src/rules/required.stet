@@ -134,6 +134,8 @@ fn names_kept(names: [Text], required: Set<Text>, chains: Chains) -> List<Text> 
   names.filter(name => not dropped.has(name))
 }
 
+// The rest of this file proves rules that README.md gives. The lemmas are in proofs/.
+
 // Of two required courses, neither is a retake of the other, unless links lead from each to the
 // other.
 pub proof fn required_courses_are_not_retakes(

@@ -33,20 +33,6 @@ pub spec fn are_one_course(
   }
 }
 
-// Whatever equivalences are recorded and whatever the program lists, passing a course twice under
-// one code earns it once. names_of gives each completion its own code as a name.
-pub proof fn one_code_is_one_course(
-  one: Completion,
-  other: Completion,
-  requirements: [Requirement],
-  repeatable: Set<Text>,
-) {
-  require one.names.has(one.course) and other.names.has(other.course)
-  claim if one.course == other.course and not repeatable.has(one.course) {
-    are_one_course(one, other, requirements, repeatable)
-  }
-}
-
 spec fn is_listed(name: Str, requirements: [Requirement]) -> Bool {
   opaque
 

@@ -2,6 +2,25 @@
 // in the order that they were found.
 part of counting
 
+// A chain that holds in one term is a chain whatever the dates.
+pub proof fn names_are_on_chains(
+  names: [Text],
+  course: Text,
+  term_starts_on: Day,
+  links: [Equivalence],
+) {
+  require are_names_of(names, course, term_starts_on, links)
+  claim names.has(course) and every name in names { equivalence.has_chain(course, name, links) }
+
+  prove every stops: [Stop] {
+    if are_stops_of(stops, course, term_starts_on, links) {
+      every stop in stops { equivalence.has_chain(course, stop.course, links) }
+    }
+  } by {
+    stops_are_on_chains(stops, course, term_starts_on, links, stops.size)
+  }
+}
+
 proof fn stops_are_on_chains(
   stops: [Stop],
   course: Text,
