@@ -1,65 +1,53 @@
 #!/usr/bin/env python3
 """Runs the built server, and audits the largest record in a long chain of merges."""
-import sys, time
+import sys
 
 sys.dont_write_bytecode = True
-from largest import COMPLETIONS, LADDER, call, with_server
+from service import (add_catalog, add_course, add_equivalence, add_program, add_student, add_term, call, complete,
+                     renumber, set_credits, timed_get, with_server, COMPLETIONS)
 
-
-def renumber(old, new):
-    call("POST", "/renumberings", {"old_code": old, "new_code": new, "effective_on": "2020-08-01"})
+# Each whole is renumbered to the next, and the first few of those renumberings each merge in a part.
+WHOLES = [f"W{number}" for number in range(3000)]
+PARTS = [f"P{number}" for number in range(COMPLETIONS)]
 
 
 def set_up():
-    """Each L is renumbered to the next, and the first few each take in a P. Returns the codes of those."""
-    for number in range(LADDER):
-        call("PUT", f"/courses/L{number}", {"title": "A whole"})
-    for number in range(1, LADDER):
-        renumber(f"L{number - 1}", f"L{number}")
-
-    call("PUT", "/terms/2025FA", {"starts_on": "2025-08-25", "ends_on": "2025-12-15", "is_required": True})
-    call("PUT", "/catalogs/2025", {"starts_on": "2025-08-01", "ends_on": "2026-07-31", "usable_until": "2031-07-31"})
-    parts = [f"P{number}" for number in range(COMPLETIONS)]
-    for number, part in enumerate(parts):
-        call("PUT", f"/courses/{part}", {"title": "A part"})
-        renumber(part, f"L{1 + number}")
-
-    line = {"code": "parts", "title": "Every part", "need": {"credits": 3 * COMPLETIONS}, "courses": parts}
-    call("PUT", "/catalogs/2025/programs/BA", {"requirements": [line]})
+    for code in WHOLES + PARTS:
+        add_course(code)
+    for old_code, new_code in zip(WHOLES, WHOLES[1:]):
+        renumber(old_code, new_code)
+    for part, whole in zip(PARTS, WHOLES[1:]):
+        renumber(part, whole)
 
     # With the ends cross-listed, a chain can come to each course with each of its headings.
-    ends = ["L0", f"L{LADDER - 1}"]
-    for course, other in (ends, reversed(ends)):
-        call("POST", "/equivalences", {"course": course, "counts_as": other})
-    return parts
+    add_equivalence(WHOLES[0], counts_as=WHOLES[-1])
+    add_equivalence(WHOLES[-1], counts_as=WHOLES[0])
+
+    add_term("2025FA", "2025-08-25", "2025-12-15")
+    add_catalog(2025)
+    line = {"code": "parts", "title": "Every part", "need": {"credits": 3 * COMPLETIONS}, "courses": PARTS}
+    add_program(2025, "BA", [line])
 
 
-def add_student(passed):
-    student = "/students/%d" % call("POST", "/accounts", {"name": "Ann", "role": "student"})["id"]
-    call("PUT", student, {"program": "BA"})
-    call("PUT", f"{student}/enrollment/2025FA", {"status": "enrolled"})
+def check(passed, credits, is_complete):
+    student = add_student("BA", ["2025FA"])
     for code in passed:
-        call("PUT", f"/courses/{code}/credits/2000-01-01", {"credits": 3})
-        call("PUT", f"{student}/completions/2025FA/{code}")
-    return student
+        set_credits(code, 3)
+        complete(student, "2025FA", code)
 
-
-def check(student, credits, is_complete):
-    started = time.monotonic()
-    report = call("GET", f"{student}/audit?on=2026-01-01")
-    print(f"an audit through {COMPLETIONS} merges took {time.monotonic() - started:.1f} s")
+    report = timed_get(f"an audit through {len(PARTS)} merges", f"{student.path}/audit?on=2026-01-01")
     assert (report["credits_earned"], report["available"][0]["audit"]["is_complete"]) == (credits, is_complete)
 
-    report = call("GET", f"{student}/forecast?on=2026-01-01")
+    report = call("GET", f"{student.path}/forecast?on=2026-01-01")
     assert (report["credits_earned"], "graduates_on" in report["catalogs"][0]) == (credits, is_complete)
 
 
 def audit_merges():
-    parts = set_up()
-    check(add_student(parts), 3 * COMPLETIONS, True)
+    set_up()
+    check(PARTS, credits=3 * COMPLETIONS, is_complete=True)
 
-    numbers_of_one_course = [f"L{number}" for number in range(LADDER - COMPLETIONS, LADDER)]
-    check(add_student(numbers_of_one_course), 3, False)
+    numbers_of_one_course = WHOLES[-COMPLETIONS:]
+    check(numbers_of_one_course, credits=3, is_complete=False)
 
 
 with_server(audit_merges)
