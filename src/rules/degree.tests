@@ -59,7 +59,7 @@ fn ModelNeed.accepts(self, course: ModelCourse, year: Int) -> Bool {
   (is_listed or is_substitute) and (is_recent or is_extended)
 }
 
-// Whether only one of the two may count, as NOTES.md has it.
+// Whether only one of the two may count, as README.md has it.
 fn is_retake(one: ModelCourse, other: ModelCourse, needs: [ModelNeed], repeatable: [Str]) -> Bool {
   if repeatable.has(one.letter) and repeatable.has(other.letter) { return false }
   candidates: List<Str> = [one.letter, other.letter] + needs.flat_map(need => copy need.letters)
