@@ -169,6 +169,7 @@ fn outlook(records: Records, catalog: Catalog, days: [Day]) -> Outlook {
       if option_on(records, catalog, earlier) is some(option) { option.audit.is_best_match }
     }
 
+    // What's found so far comes from the latest day that had an audit.
     invariant match found.audited_on {
       none => found.audit is none
       some(latest) => days[..at].has(latest)

@@ -130,6 +130,7 @@ proof fn adds_one(attempts: Attempts, counted: Int, left: [Int], before: [Int]) 
 
   claim attempts.is_best_with(after, counted, left)
 
+  // The new choice is worth this attempt, plus what the old one was.
   worth_with(attempts, after, counted, left)
   same_worth(attempts, before, after, attempts.beside(counted, left))
 }
@@ -145,6 +146,7 @@ proof fn outweighs_its_rivals(attempts: Attempts, sure: Int, left: [Int], best: 
     if other.has(sure) {
       worth_with(attempts, other, sure, left)
     } else {
+      // A choice without it gains at most its rivals, which it outweighs.
       worth_around(attempts, other, sure, left)
     }
   }
